@@ -1,0 +1,57 @@
+// Holds allowance, and sets the pace at which it's spent.
+//
+// LORD and SAFFRON spread each deposit over all the tests that follow it, by a falling sequence
+// that adds up to 1. Done as the papers write it, each test has to revisit every deposit. Here the
+// sequence is a mix of geometric ones: a deposit is split among pots, and each test takes a fixed
+// fraction of what's left in each pot. So only the pots' balances have to be kept.
+//
+// Each pot gets half as much as the one before and lasts four times as long, which gives the nth
+// test after a deposit about 0.45 / n^1.5 of it.
+import ./units { Amount }
+
+// The slowest pot lasts for hundreds of millions of tests.
+const pot_count = 16
+
+pub type Purse { pots: [Amount; pot_count] }
+
+pub fn Purse.empty() -> Purse {
+  claim result.total() == 0
+
+  Purse { pots: [0; pot_count] }
+}
+
+pub fn Purse.total(self) -> Amount { @pots.sum() }
+
+pub fn Purse.deposit(edit self, amount: Amount) {
+  claim @total() == (old self).total() + amount
+
+  var rest = amount
+  for pot in 0..pot_count - 1 {
+    @pots[pot] += rest / 2
+    rest -= rest / 2
+  }
+
+  @pots[pot_count - 1] += rest
+}
+
+// Takes out one test's share: 1/2 of the first pot, 1/8 of the second, 1/32 of the third and so on.
+pub fn Purse.draw(edit self) -> Purse {
+  claim @total() + result.total() == (old self).total()
+
+  var drawn = Purse.empty()
+  for pot in 0..pot_count {
+    // Rounding down would strand the last units in each pot.
+    share = divide_up(@pots[pot], 2 << (2 * pot))
+    @pots[pot] -= share
+    drawn.pots[pot] = share
+  }
+
+  drawn
+}
+
+fn divide_up(amount: Amount, divisor: Int) -> Amount {
+  require divisor > 0
+  claim result <= amount
+
+  if amount == 0 { 0 } else { (amount - 1) / divisor + 1 }
+}

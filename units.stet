@@ -1,0 +1,17 @@
+// Probabilities are kept in whole units, so that no rounding error builds up in the accounts.
+
+// A probability of 1. It's below 2^53, so a float holds any probability's units exactly.
+pub const one = 1_000_000_000_000_000
+
+pub type Chance = Int where 0 <= it <= one
+
+// A sum of probabilities. An Int could overflow after some thousands of discoveries.
+pub type Amount = i128 where it >= 0
+
+// Rounds to the nearest unit. Returns none for anything outside 0 to 1, including NaN.
+pub fn from_float(probability: F64) -> Chance? {
+  if not 0.0 <= probability <= 1.0 { return none }
+  (probability * F64(one)).round().to_int(0, one)
+}
+
+pub fn to_float(amount: Amount) -> F64 { F64(amount) / F64(one) }
