@@ -1,0 +1,91 @@
+import fdr { Series }
+
+test "a test spends its threshold, and a discovery refills the allowance" {
+  var series = Series.lord(alpha: 0.1)
+  expect series.allowance() == 0.05
+
+  first = series.ask()
+  expect first.test == 1 and first.threshold.to_fixed(6) == "0.014286"
+  expect series.allowance().to_fixed(6) == "0.035714"
+
+  // The first discovery pays off the starting allowance, so only later ones add all of alpha.
+  expect series.report(1, 0.001).verdict == :discovery
+  expect series.allowance().to_fixed(6) == "0.085714"
+
+  second = series.ask()
+  before = series.allowance_units()
+  expect series.report(second.test, 0.0).verdict == :discovery
+  expect series.allowance_units() == before + 100_000_000_000_000
+  expect series.test_count == 2 and series.discovery_count() == 2
+}
+
+test "a p-value that equals the threshold is a discovery, and the next float up isn't" {
+  var series = Series.lord()
+  a = series.ask()
+  b = series.ask()
+  expect series.report(b.test, F64.from_bits(b.threshold.bits() + 1)).verdict == :no_discovery
+  expect series.report(a.test, a.threshold).verdict == :discovery
+}
+
+test "a pending test keeps its threshold while others make discoveries" {
+  var series = Series.lord()
+  slow = series.ask()
+  for _ in 0..20 { _ = series.report(series.ask().test, 0.0) }
+  expect series.ask().threshold > 0.02 > slow.threshold
+  expect series.threshold(slow.test) == slow.threshold and series.verdict(slow.test) is none
+
+  outcome = series.report(slow.test, 0.02)
+  expect outcome.verdict == :no_discovery and outcome.threshold == slow.threshold
+  expect series.threshold(slow.test) is none
+}
+
+test "pending tests are listed oldest first" {
+  var series = Series.lord()
+  for _ in 0..4 { _ = series.ask() }
+  _ = series.report(1, 0.5)
+  expect series.pending_tests() == [2, 3, 4]
+}
+
+test "a second report is refused, with the verdict that stands" {
+  var series = Series.lord()
+  _ = series.report(series.ask().test, 0.9)
+  _ = series.report(series.ask().test, 0.0)
+  allowance = series.allowance_units()
+
+  p_value = each(0.0, 0.9, -1.0)
+  expect series.report(1, p_value) fails :already_decided(:no_discovery)
+  expect series.report(2, p_value) fails :already_decided(:discovery)
+  expect series.verdict(1) == :no_discovery and series.verdict(2) == :discovery
+  expect series.allowance_units() == allowance
+}
+
+test "a result can't be reported before its threshold is set" {
+  var series = Series.lord()
+  _ = series.ask()
+  unknown = each(Int.min_value(), 0, 2, Int.max_value())
+  expect series.report(unknown, 0.0) fails :unknown_test
+  expect series.verdict(unknown) is none and series.threshold(unknown) is none
+}
+
+test "a bad p-value leaves the test pending" {
+  var series = Series.lord()
+  _ = series.ask()
+  expect series.report(1, each(-1e-300, 1.001, F64.infinity(), 0.0 / 0.0)) fails :not_a_p_value
+  expect series.report(1, 1e-300).verdict == :discovery
+}
+
+test "a burst of discoveries doesn't lift LORD's threshold above alpha" {
+  var series = Series.lord()
+  for _ in 0..1000 { _ = series.ask() }
+  for number in 1..=1000 { _ = series.report(number, 0.0) }
+  expect series.ask().threshold == 0.05
+}
+
+test "settings are checked" {
+  bad = each(0.0, 1e-16, 1.0, -0.05, 5.0, 0.0 / 0.0)
+  expect Series.lord(alpha: bad) fails :alpha
+  expect Series.lord(starting_allowance: bad) fails :starting_allowance
+  expect Series.lord(starting_allowance: 0.051) fails :starting_allowance
+  expect Series.lord(starting_allowance: 0.05).allowance() == 0.05
+  expect Series.lord(alpha: 1e-15).allowance_units() == 1
+}
