@@ -1,0 +1,134 @@
+// Compares the package with the published formulas, which are written out here in floats and
+// revisit the whole history for each test. They're from Zrnic, Ramdas and Jordan, "Asynchronous
+// Online Testing of Multiple Hypotheses" (2021).
+import fdr { Series, Verdict }
+import random
+
+// The package rounds each of 16 pots to whole units of 1e-15, at each deposit and each test.
+const rounding = 1e-13
+
+// The spending sequence that README.md gives.
+fn gamma(n: Int) -> F64 {
+  var total = 0.0
+  for k in 0..16 {
+    rate = 0.5 * 0.25.powi(k)
+    total += 0.5.powi(min(k + 1, 15)) * rate * (1.0 - rate).powi(n - 1)
+  }
+
+  total
+}
+
+data Record { threshold: F64, p_value: F64? = none }
+
+data History {
+  alpha: F64,
+  starting_allowance: F64,
+  tests: List<Record> = [],
+
+  // For each discovery, how many tests had been started when it was reported.
+  discovered_at: List<Int> = [],
+}
+
+// Adds up what each deposit gives the next test. `age` counts tests from a given position.
+fn History.spread(self, age: fn(Int) -> Int) -> F64 {
+  var total = @starting_allowance * gamma(age(0) + 1)
+  for order, at in @discovered_at {
+    reward = if order == 0 { @alpha - @starting_allowance } else { @alpha }
+    total += reward * gamma(age(at) + 1)
+  }
+
+  total
+}
+
+fn History.lord_threshold(self) -> F64 { min(@spread(from => @tests.size - from), @alpha) }
+
+fn History.pending(self) -> List<Int> {
+  var numbers = List<Int>()
+  for at, record in @tests {
+    if record.p_value is none { numbers.push(at + 1) }
+  }
+
+  numbers
+}
+
+fn History.verdict(self, number: Int) -> Verdict? {
+  record = try @tests.get(number - 1)
+  if (try record.p_value) <= record.threshold { :discovery } else { :no_discovery }
+}
+
+fn History.record(edit self, number: Int, p_value: F64) {
+  @tests[number - 1].p_value = p_value
+  if @verdict(number) == :discovery { @discovered_at.push(@tests.size) }
+}
+
+table Result | p_value: F64 {
+  certain    | 0.0
+  strong     | 0.0005
+  borderline | 0.01
+  weak       | 0.2
+  middling   | 0.5
+  noise      | 0.8
+  abandoned  | 1.0
+}
+
+// `finish` picks one of the pending tests, and `run` asks and reports at once.
+type Step = start | finish(u8, Result) | run(Result)
+
+type Percent = Int where 1 <= it <= 99
+
+fn fraction(percent: Percent) -> F64 { F64(percent) / 100.0 }
+
+// Takes a series through the steps. It checks each verdict, and hands each threshold to `check`
+// with the history that came before it.
+fn replay(take series: Series, take history: History, steps: [Step], check: fn(History, F64)) {
+  for step in steps {
+    if step is :start | :run(_) {
+      threshold = series.ask().threshold
+      check(history, threshold)
+      history.tests.push(Record { threshold })
+    }
+
+    waiting = history.pending()
+    (number, result) = match step {
+      :run(result) => (history.tests.size, result)
+      :finish(pick, result) if not waiting.is_empty() => (waiting[pick % waiting.size], result)
+      :start | :finish(_, _) => continue
+    }
+
+    history.record(number, result.p_value)
+    expect series.report(number, result.p_value).verdict == history.verdict(number)
+    expect series.pending_tests() == history.pending()
+    for earlier in 0..=history.tests.size + 1 {
+      expect series.verdict(earlier) == history.verdict(earlier)
+    }
+  }
+}
+
+fn new_history(alpha: Percent, advance: Percent) -> History {
+  History { alpha: fraction(alpha), starting_allowance: fraction(alpha) * fraction(advance) }
+}
+
+// A thousand tests, with several pending at a time and a long stretch with no discoveries.
+fn long_run() -> List<Step> {
+  var rng = random.new(1), steps = List<Step>()
+  for n in 0..1000 {
+    steps.push(:start)
+    result: Result = if 300 < n < 800 { :noise } else { Result.all[rng.below(Result.all.size)] }
+    if n >= 5 { steps.push(:finish(u8(rng.below(256)), result)) }
+  }
+
+  steps
+}
+
+fn expect_lord(history: History, steps: [Step]) {
+  series = Series.lord(history.alpha, history.starting_allowance)
+  replay(series, history, steps, (past, threshold) => {
+    expect (threshold - past.lord_threshold()).abs() < rounding
+  })
+}
+
+test "LORD follows its formula" (alpha: Percent, advance: Percent, steps: List<Step>) {
+  expect_lord(new_history(alpha, advance), steps)
+}
+
+test "LORD follows its formula over a long run" { expect_lord(new_history(5, 50), long_run()) }
