@@ -49,7 +49,18 @@ pub type Series {
 // alpha is the share of discoveries that may be false alarms. The starting allowance is half of
 // alpha unless it's given.
 pub fn Series.lord(alpha: F64 = 0.05, starting_allowance: F64? = none) -> Series fails BadSetting {
-  start(Plan.new(alpha, starting_allowance))
+  start(Plan.new(:lord, alpha, starting_allowance))
+}
+
+// Starts a series under SAFFRON, where a test pays 1 / (1 - lambda) times its threshold, and gets
+// it all back if its p-value is no more than lambda. The other settings are as for LORD.
+pub fn Series.saffron(
+  alpha: F64 = 0.05,
+  starting_allowance: F64? = none,
+  lambda: F64 = 0.5,
+) -> Series fails BadSetting {
+  cutoff = plan.to_level(lambda) else fail :lambda
+  start(Plan.new(:saffron(cutoff), alpha, starting_allowance))
 }
 
 fn start(settings: Plan) -> Series {
@@ -73,6 +84,8 @@ pub fn Series.report(edit self, test: Int, p_value: F64) -> Outcome fails BadRep
   if @verdict(test) is some(standing) { fail :already_decided(standing) }
   if not 0.0 <= p_value <= 1.0 { fail :not_a_p_value }
   entry = @pending.swap_remove(test) else fail :unknown_test
+
+  if @plan.refunds(p_value) { @purse.put_back(entry.stake) }
 
   threshold = units.to_float(entry.threshold)
   if p_value > threshold { return Outcome { verdict: :no_discovery, threshold } }

@@ -4,20 +4,24 @@ import ./units { Amount, Chance, one }
 // A setting that's strictly between 0 and 1.
 pub type Level = Chance where 0 < it < one
 
-pub data Plan { alpha: Level, starting_allowance: Level } where starting_allowance <= alpha
+pub type Rule = lord | saffron(lambda: Level)
 
-pub type BadSetting = alpha | starting_allowance
+pub data Plan { rule: Rule, alpha: Level, starting_allowance: Level }
+  where starting_allowance <= alpha
+
+pub type BadSetting = alpha | lambda | starting_allowance
 
 pub BadSetting is Shown {
   fn text(self) -> Text {
     match self {
       :alpha => "alpha must be above 0 and below 1, to 15 decimal places"
+      :lambda => "lambda must be above 0 and below 1, to 15 decimal places"
       :starting_allowance => "starting_allowance must be above 0, and no more than alpha"
     }
   }
 }
 
-pub fn Plan.new(alpha: F64, starting_allowance: F64?) -> Plan fails BadSetting {
+pub fn Plan.new(rule: Rule, alpha: F64, starting_allowance: F64?) -> Plan fails BadSetting {
   target = to_level(alpha) else fail :alpha
   start = if starting_allowance is some(given) {
     to_level(given) else fail :starting_allowance
@@ -26,10 +30,10 @@ pub fn Plan.new(alpha: F64, starting_allowance: F64?) -> Plan fails BadSetting {
   }
 
   if start > target { fail :starting_allowance }
-  Plan { alpha: target, starting_allowance: start }
+  Plan { rule, alpha: target, starting_allowance: start }
 }
 
-fn to_level(setting: F64) -> Level? { Level.of(try units.from_float(setting)) }
+pub fn to_level(setting: F64) -> Level? { Level.of(try units.from_float(setting)) }
 
 // All the allowance that a series has been given. Each discovery is worth alpha, and the starting
 // allowance is an advance on the first.
@@ -37,6 +41,39 @@ pub fn Plan.earned(self, discoveries: Size) -> Amount {
   if discoveries == 0 { @starting_allowance } else { i128(@alpha) * discoveries }
 }
 
-// The threshold that a test gets for its stake. When many discoveries come back at once, LORD's
-// formula can pass 1, which would make a discovery of any result. So it's held to alpha.
-pub fn Plan.threshold_for(self, stake: Amount) -> Chance { Int(min(stake, i128(@alpha))) }
+// The most that a threshold can be. When many discoveries come back at once, LORD's formula can
+// pass 1, which would make a discovery of any result. So it's held to alpha.
+fn Plan.highest_threshold(self) -> Level {
+  match @rule {
+    :lord => @alpha
+    :saffron(lambda) => lambda
+  }
+}
+
+// The chance that a test of pure noise gets no refund.
+fn Plan.chance_of_paying(self) -> Chance {
+  match @rule {
+    :lord => one
+    :saffron(lambda) => one - lambda
+  }
+}
+
+// What a threshold costs. SAFFRON charges more than the threshold itself, to make up for the tests
+// of noise that it refunds.
+pub fn Plan.price_of(self, threshold: Chance) -> Amount {
+  units.divide_up(i128(threshold) * one, @chance_of_paying())
+}
+
+// The highest threshold that a stake pays for.
+pub fn Plan.threshold_for(self, stake: Amount) -> Chance {
+  if stake >= @price_of(@highest_threshold()) { return @highest_threshold() }
+  Int(stake * @chance_of_paying() / one)
+}
+
+// SAFFRON refunds a "candidate", which is a test whose p-value is no more than lambda.
+pub fn Plan.refunds(self, p_value: F64) -> Bool {
+  match @rule {
+    :lord => false
+    :saffron(lambda) => p_value <= units.to_float(lambda)
+  }
+}

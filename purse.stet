@@ -41,7 +41,7 @@ pub fn Purse.draw(edit self) -> Purse {
   var drawn = Purse.empty()
   for pot in 0..pot_count {
     // Rounding down would strand the last units in each pot.
-    share = divide_up(@pots[pot], 2 << (2 * pot))
+    share = units.divide_up(@pots[pot], 2 << (2 * pot))
     @pots[pot] -= share
     drawn.pots[pot] = share
   }
@@ -49,9 +49,9 @@ pub fn Purse.draw(edit self) -> Purse {
   drawn
 }
 
-fn divide_up(amount: Amount, divisor: Int) -> Amount {
-  require divisor > 0
-  claim result <= amount
+// Returns what was drawn to the pots that it came from.
+pub fn Purse.put_back(edit self, drawn: Purse) {
+  claim @total() == (old self).total() + drawn.total()
 
-  if amount == 0 { 0 } else { (amount - 1) / divisor + 1 }
+  for pot in 0..pot_count { @pots[pot] += drawn.pots[pot] }
 }

@@ -15,3 +15,10 @@ pub fn from_float(probability: F64) -> Chance? {
 }
 
 pub fn to_float(amount: Amount) -> F64 { F64(amount) / F64(one) }
+
+pub fn divide_up(amount: Amount, divisor: Int) -> Amount {
+  require divisor > 0
+  claim result <= amount
+
+  if amount == 0 { 0 } else { (amount - 1) / divisor + 1 }
+}

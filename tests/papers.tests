@@ -42,6 +42,25 @@ fn History.spread(self, age: fn(Int) -> Int) -> F64 {
 
 fn History.lord_threshold(self) -> F64 { min(@spread(from => @tests.size - from), @alpha) }
 
+// SAFFRON's clock skips each test that's known to be a candidate.
+fn History.saffron_threshold(self, lambda: F64) -> F64 {
+  spread = @spread(from => {
+    @tests[from..].count(record => not (record.p_value is some(p) and p <= lambda))
+  })
+
+  min((1.0 - lambda) * spread, lambda)
+}
+
+// The estimate of false alarms that SAFFRON has to keep within alpha for each discovery.
+fn History.saffron_risk(self, lambda: F64) -> F64 {
+  var total = 0.0
+  for record in @tests {
+    if (record.p_value else 1.0) > lambda { total += record.threshold / (1.0 - lambda) }
+  }
+
+  total
+}
+
 fn History.pending(self) -> List<Int> {
   var numbers = List<Int>()
   for at, record in @tests {
@@ -132,3 +151,41 @@ test "LORD follows its formula" (alpha: Percent, advance: Percent, steps: List<S
 }
 
 test "LORD follows its formula over a long run" { expect_lord(new_history(5, 50), long_run()) }
+
+test "SAFFRON follows its formula when tests don't overlap" (
+  alpha: Percent,
+  advance: Percent,
+  cutoff: Percent,
+  results: List<Result>,
+) {
+  history = new_history(alpha, advance)
+  lambda = fraction(cutoff)
+  series = Series.saffron(history.alpha, history.starting_allowance, lambda)
+  replay(series, history, results.map(result => Step.run(result)), (past, threshold) => {
+    expect (threshold - past.saffron_threshold(lambda)).abs() < rounding
+  })
+}
+
+// A late refund returns the whole stake, where the formula returns only the latest test's share. So
+// a threshold lies between the formula's and the most that the paper's bound allows.
+fn expect_saffron(history: History, lambda: F64, steps: [Step]) {
+  series = Series.saffron(history.alpha, history.starting_allowance, lambda)
+  replay(series, history, steps, (past, threshold) => {
+    expect threshold > past.saffron_threshold(lambda) - rounding
+    risk = past.saffron_risk(lambda) + threshold / (1.0 - lambda)
+    expect risk <= past.alpha * F64(max(past.discovered_at.size, 1))
+  })
+}
+
+test "with overlapping tests, SAFFRON gives at least its formula and keeps its bound" (
+  alpha: Percent,
+  advance: Percent,
+  cutoff: Percent,
+  steps: List<Step>,
+) {
+  expect_saffron(new_history(alpha, advance), fraction(cutoff), steps)
+}
+
+test "SAFFRON gives at least its formula and keeps its bound over a long run" {
+  expect_saffron(new_history(5, 50), 0.5, long_run())
+}

@@ -81,9 +81,42 @@ test "a burst of discoveries doesn't lift LORD's threshold above alpha" {
   expect series.ask().threshold == 0.05
 }
 
+test "SAFFRON holds a pending test's stake, and returns it only for a p-value up to lambda" {
+  var series = Series.saffron(lambda: 0.25)
+  full = series.allowance_units()
+  first = series.ask()
+  held = series.allowance_units()
+  expect (0.025 - series.allowance() - first.threshold / 0.75).abs() < 1e-14
+
+  expect series.report(first.test, 0.25).verdict == :no_discovery
+  expect series.allowance_units() == full
+
+  second = series.ask()
+  expect second.threshold == first.threshold
+  _ = series.report(second.test, 0.250001)
+  expect series.allowance_units() == held
+}
+
+test "SAFFRON's threshold stops at lambda" {
+  var series = Series.saffron(lambda: 0.3)
+  for _ in 0..100 { _ = series.report(series.ask().test, 0.0) }
+  expect series.ask().threshold == 0.3
+}
+
+test "a test that's left pending costs what one that finds nothing does" {
+  var waiting = each(Series.lord(), Series.saffron()), finished = copy waiting
+  for _ in 0..50 {
+    ticket = finished.ask()
+    _ = finished.report(ticket.test, 1.0)
+    expect waiting.ask() == ticket and waiting.allowance_units() == finished.allowance_units()
+  }
+}
+
 test "settings are checked" {
   bad = each(0.0, 1e-16, 1.0, -0.05, 5.0, 0.0 / 0.0)
   expect Series.lord(alpha: bad) fails :alpha
+  expect Series.saffron(alpha: bad) fails :alpha
+  expect Series.saffron(lambda: bad) fails :lambda
   expect Series.lord(starting_allowance: bad) fails :starting_allowance
   expect Series.lord(starting_allowance: 0.051) fails :starting_allowance
   expect Series.lord(starting_allowance: 0.05).allowance() == 0.05
