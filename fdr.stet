@@ -13,11 +13,22 @@ pub type BadSetting = plan.BadSetting
 
 pub type Verdict = discovery | no_discovery
 
+// Says that the allowance is nearly exhausted. Testing can go on and stays sound, but only a very
+// strong result will be a discovery.
+pub data Warning { allowance: F64, pending_count: Size }
+
+Warning is Shown {
+  fn text(self) -> Text {
+    pending = @pending_count.with_noun("test", "tests")
+    "the allowance is nearly exhausted: {@allowance} is left, with {pending} pending"
+  }
+}
+
 // The answer to `ask`. Tests are numbered from 1.
-pub data Ticket { test: Int, threshold: F64 }
+pub data Ticket { test: Int, threshold: F64, warning: Warning? }
 
 // The answer to `report`. The verdict is final.
-pub data Outcome { verdict: Verdict, threshold: F64 }
+pub data Outcome { verdict: Verdict, threshold: F64, warning: Warning? }
 
 // Why a report was refused. A caller that repeats a report learns the verdict that stands.
 pub type BadReport = unknown_test | already_decided(Verdict) | not_a_p_value
@@ -47,9 +58,14 @@ pub type Series {
 // Starts a series under LORD, where every test pays for its threshold.
 //
 // alpha is the share of discoveries that may be false alarms. The starting allowance is half of
-// alpha unless it's given.
-pub fn Series.lord(alpha: F64 = 0.05, starting_allowance: F64? = none) -> Series fails BadSetting {
-  start(Plan.new(:lord, alpha, starting_allowance))
+// alpha unless it's given. The series warns while its allowance is at or below warn_at, which is a
+// twentieth of the starting allowance unless it's given.
+pub fn Series.lord(
+  alpha: F64 = 0.05,
+  starting_allowance: F64? = none,
+  warn_at: F64? = none,
+) -> Series fails BadSetting {
+  start(Plan.new(:lord, alpha, starting_allowance, warn_at))
 }
 
 // Starts a series under SAFFRON, where a test pays 1 / (1 - lambda) times its threshold, and gets
@@ -57,10 +73,11 @@ pub fn Series.lord(alpha: F64 = 0.05, starting_allowance: F64? = none) -> Series
 pub fn Series.saffron(
   alpha: F64 = 0.05,
   starting_allowance: F64? = none,
+  warn_at: F64? = none,
   lambda: F64 = 0.5,
 ) -> Series fails BadSetting {
   cutoff = plan.to_level(lambda) else fail :lambda
-  start(Plan.new(:saffron(cutoff), alpha, starting_allowance))
+  start(Plan.new(:saffron(cutoff), alpha, starting_allowance, warn_at))
 }
 
 fn start(settings: Plan) -> Series {
@@ -75,7 +92,7 @@ pub fn Series.ask(edit self) -> Ticket {
   threshold = @plan.threshold_for(stake.total())
   @test_count += 1
   @pending[@test_count] = Pending { threshold, stake }
-  Ticket { test: @test_count, threshold: units.to_float(threshold) }
+  Ticket { test: @test_count, threshold: units.to_float(threshold), warning: @warning() }
 }
 
 // Decides a pending test, which is a discovery if its p-value is at or below its threshold. Tests
@@ -88,12 +105,13 @@ pub fn Series.report(edit self, test: Int, p_value: F64) -> Outcome fails BadRep
   if @plan.refunds(p_value) { @purse.put_back(entry.stake) }
 
   threshold = units.to_float(entry.threshold)
-  if p_value > threshold { return Outcome { verdict: :no_discovery, threshold } }
+  verdict: Verdict = if p_value <= threshold { :discovery } else { :no_discovery }
+  if verdict == :discovery {
+    @purse.deposit(@plan.earned(@discoveries.size + 1) - @plan.earned(@discoveries.size))
+    @discoveries.add(test)
+  }
 
-  earned_before = @plan.earned(@discoveries.size)
-  @discoveries.add(test)
-  @purse.deposit(@plan.earned(@discoveries.size) - earned_before)
-  Outcome { verdict: :discovery, threshold }
+  Outcome { verdict, threshold, warning: @warning() }
 }
 
 // Returns none if the test is pending, or hasn't been started.
@@ -117,3 +135,9 @@ pub fn Series.allowance(self) -> F64 { units.to_float(@allowance_units()) }
 
 // The exact allowance, where a probability of 1 is 10^15 units.
 pub fn Series.allowance_units(self) -> Amount { @purse.total() }
+
+// Returns a warning for as long as the allowance is at or below warn_at.
+pub fn Series.warning(self) -> Warning? {
+  if @allowance_units() > @plan.warn_at { return none }
+  Warning { allowance: @allowance(), pending_count: @pending.size }
+}

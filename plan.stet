@@ -6,10 +6,10 @@ pub type Level = Chance where 0 < it < one
 
 pub type Rule = lord | saffron(lambda: Level)
 
-pub data Plan { rule: Rule, alpha: Level, starting_allowance: Level }
+pub data Plan { rule: Rule, alpha: Level, starting_allowance: Level, warn_at: Chance }
   where starting_allowance <= alpha
 
-pub type BadSetting = alpha | lambda | starting_allowance
+pub type BadSetting = alpha | lambda | starting_allowance | warn_at
 
 pub BadSetting is Shown {
   fn text(self) -> Text {
@@ -17,11 +17,13 @@ pub BadSetting is Shown {
       :alpha => "alpha must be above 0 and below 1, to 15 decimal places"
       :lambda => "lambda must be above 0 and below 1, to 15 decimal places"
       :starting_allowance => "starting_allowance must be above 0, and no more than alpha"
+      :warn_at => "warn_at must be from 0 to 1"
     }
   }
 }
 
-pub fn Plan.new(rule: Rule, alpha: F64, starting_allowance: F64?) -> Plan fails BadSetting {
+pub fn Plan.new(rule: Rule, alpha: F64, starting_allowance: F64?, warn_at: F64?) -> Plan
+    fails BadSetting {
   target = to_level(alpha) else fail :alpha
   start = if starting_allowance is some(given) {
     to_level(given) else fail :starting_allowance
@@ -30,7 +32,8 @@ pub fn Plan.new(rule: Rule, alpha: F64, starting_allowance: F64?) -> Plan fails 
   }
 
   if start > target { fail :starting_allowance }
-  Plan { rule, alpha: target, starting_allowance: start }
+  low = if warn_at is some(given) { units.from_float(given) else fail :warn_at } else { start / 20 }
+  Plan { rule, alpha: target, starting_allowance: start, warn_at: low }
 }
 
 pub fn to_level(setting: F64) -> Level? { Level.of(try units.from_float(setting)) }

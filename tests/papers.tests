@@ -160,7 +160,7 @@ test "SAFFRON follows its formula when tests don't overlap" (
 ) {
   history = new_history(alpha, advance)
   lambda = fraction(cutoff)
-  series = Series.saffron(history.alpha, history.starting_allowance, lambda)
+  series = Series.saffron(history.alpha, history.starting_allowance, lambda: lambda)
   replay(series, history, results.map(result => Step.run(result)), (past, threshold) => {
     expect (threshold - past.saffron_threshold(lambda)).abs() < rounding
   })
@@ -169,7 +169,7 @@ test "SAFFRON follows its formula when tests don't overlap" (
 // A late refund returns the whole stake, where the formula returns only the latest test's share. So
 // a threshold lies between the formula's and the most that the paper's bound allows.
 fn expect_saffron(history: History, lambda: F64, steps: [Step]) {
-  series = Series.saffron(history.alpha, history.starting_allowance, lambda)
+  series = Series.saffron(history.alpha, history.starting_allowance, lambda: lambda)
   replay(series, history, steps, (past, threshold) => {
     expect threshold > past.saffron_threshold(lambda) - rounding
     risk = past.saffron_risk(lambda) + threshold / (1.0 - lambda)

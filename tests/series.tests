@@ -108,8 +108,44 @@ test "a test that's left pending costs what one that finds nothing does" {
   for _ in 0..50 {
     ticket = finished.ask()
     _ = finished.report(ticket.test, 1.0)
-    expect waiting.ask() == ticket and waiting.allowance_units() == finished.allowance_units()
+    expect waiting.ask().threshold == ticket.threshold
+    expect waiting.allowance_units() == finished.allowance_units()
   }
+}
+
+test "a long run of nothing brings a warning, and a discovery lifts it" {
+  var series = each(Series.lord(), Series.saffron())
+  for _ in 0..400 {
+    ticket = series.ask()
+    expect (ticket.warning is not none) == (series.allowance() <= 0.025 / 20.0)
+    expect (series.report(ticket.test, 0.9).warning is none) == (ticket.warning is none)
+  }
+
+  last = series.ask()
+  expect last.warning is some(warning) and warning.allowance == series.allowance()
+  expect series.report(last.test, 0.0).warning is none and series.warning() is none
+}
+
+test "the warning starts at warn_at, and says how much is left and how many tests are pending" {
+  expect Series.lord(warn_at: 0.024999999999999).warning() is none
+  expect Series.lord(warn_at: 0.025).warning() is not none
+
+  var series = Series.saffron(warn_at: 0.02)
+  expect series.ask().warning is some(warning)
+    and "{warning}"
+      == "the allowance is nearly exhausted: 0.017857142857136 is left, with 1 test pending"
+}
+
+test "an exhausted allowance stays at zero, and gives thresholds of zero" {
+  var series = each(Series.lord(0.05, 1e-13, 0.0), Series.saffron(0.05, 1e-13, 0.0))
+  for _ in 0..100 { _ = series.ask() }
+  ticket = series.ask()
+  expect ticket.threshold == 0.0 and ticket.warning is not none and series.allowance_units() == 0
+  expect series.report(ticket.test, 1e-300).verdict == :no_discovery
+
+  // A test that was paid for earlier can still bring the series back.
+  expect series.report(1, 1e-300).verdict == :discovery
+  expect series.ask().threshold > 0.001
 }
 
 test "settings are checked" {
@@ -120,5 +156,6 @@ test "settings are checked" {
   expect Series.lord(starting_allowance: bad) fails :starting_allowance
   expect Series.lord(starting_allowance: 0.051) fails :starting_allowance
   expect Series.lord(starting_allowance: 0.05).allowance() == 0.05
+  expect Series.lord(warn_at: each(-0.1, 1.1, 0.0 / 0.0)) fails :warn_at
   expect Series.lord(alpha: 1e-15).allowance_units() == 1
 }
