@@ -54,6 +54,24 @@ pub type Series {
   pending: Map<Int, Pending>,
   discoveries: Set<Int>,
 }
+  claim every test, _ in @pending { 1 <= test <= @test_count and not @discoveries.has(test) }
+  claim every test in @discoveries { 1 <= test <= @test_count }
+
+  // No verdict is ever revised.
+  claim every method {
+    every test: Int {
+      (old self).verdict(test) is none or @verdict(test) == (old self).verdict(test)
+    }
+  }
+
+  // A test keeps its threshold until it has a verdict.
+  claim every method {
+    every test: Int {
+      if (old self).threshold(test) is not none and @verdict(test) is none {
+        identical(@threshold(test), (old self).threshold(test))
+      }
+    }
+  }
 
 // Starts a series under LORD, where every test pays for its threshold.
 //
@@ -88,6 +106,13 @@ fn start(settings: Plan) -> Series {
 
 // Starts a test, fixes its threshold and pays for it. Call this before you look at the test's data.
 pub fn Series.ask(edit self) -> Ticket {
+  // The test is a new one, and is left pending with the threshold on its ticket.
+  claim result.test == @test_count == old @test_count + 1
+  claim (old self).threshold(result.test) is none and (old self).verdict(result.test) is none
+  claim identical(@threshold(result.test), some(result.threshold))
+  claim every test: Int { @verdict(test) == (old self).verdict(test) }
+  claim identical(result.warning, @warning())
+
   stake = @purse.draw()
   threshold = @plan.threshold_for(stake.total())
   @test_count += 1
@@ -98,6 +123,19 @@ pub fn Series.ask(edit self) -> Ticket {
 // Decides a pending test, which is a discovery if its p-value is at or below its threshold. Tests
 // can be reported in any order. To abandon one, report a p-value of 1.
 pub fn Series.report(edit self, test: Int, p_value: F64) -> Outcome fails BadReport {
+  claim succeeds == ((old self).threshold(test) is not none and 0.0 <= p_value <= 1.0)
+  claim if fails { identical(self, old self) }
+  claim if succeeds {
+    identical(some(result.threshold), (old self).threshold(test))
+      and (result.verdict == :discovery) == (p_value <= result.threshold)
+      and @verdict(test) == result.verdict
+      and identical(result.warning, @warning())
+  }
+
+  claim every other: Int {
+    other == test or @verdict(other) == (old self).verdict(other)
+  }
+
   if @verdict(test) is some(standing) { fail :already_decided(standing) }
   if not 0.0 <= p_value <= 1.0 { fail :not_a_p_value }
   entry = @pending.swap_remove(test) else fail :unknown_test
@@ -138,6 +176,8 @@ pub fn Series.allowance_units(self) -> Amount { @purse.total() }
 
 // Returns a warning for as long as the allowance is at or below warn_at.
 pub fn Series.warning(self) -> Warning? {
+  claim (result is not none) == (@allowance_units() <= @plan.warn_at)
+
   if @allowance_units() > @plan.warn_at { return none }
   Warning { allowance: @allowance(), pending_count: @pending.size }
 }
