@@ -3,6 +3,8 @@
 
 pub module
 
+must only panic explicitly
+
 import ./plan { Plan }
 import ./purse { Purse }
 import ./units { Chance }
@@ -53,9 +55,18 @@ pub type Series {
   pub readonly test_count: Size,
   pending: Map<Int, Pending>,
   discoveries: Set<Int>,
+
+  // The prices of the decided tests that weren't refunded.
+  spent: Amount,
 }
   claim every test, _ in @pending { 1 <= test <= @test_count and not @discoveries.has(test) }
   claim every test in @discoveries { 1 <= test <= @test_count }
+
+  // Each pending test has paid in full, and nothing has been paid with allowance that wasn't
+  // earned.
+  claim every _, entry in @pending { @plan.price_of(entry.threshold) <= entry.stake.total() }
+  claim @purse.total() + @pending.values().sum(entry => entry.stake.total()) + @spent
+    <= @plan.earned(@discoveries.size)
 
   // No verdict is ever revised.
   claim every method {
@@ -63,6 +74,8 @@ pub type Series {
       (old self).verdict(test) is none or @verdict(test) == (old self).verdict(test)
     }
   }
+
+  claim every method { @plan == old @plan }
 
   // A test keeps its threshold until it has a verdict.
   claim every method {
@@ -72,6 +85,20 @@ pub type Series {
       }
     }
   }
+
+// The papers' estimate of the number of false alarms. It's the price of every threshold that has
+// been given out and not refunded, so a pending test counts in full.
+pub spec fn Series.risk(self) -> Int {
+  @spent + @pending.values().sum(entry => @plan.price_of(entry.threshold))
+}
+
+// The bound that LORD's and SAFFRON's guarantees rest on. It would hold even if the whole allowance
+// were spent, and no pending test found anything.
+pub proof fn risk_is_earned(series: Series) {
+  claim series.allowance_units() >= 0
+  claim series.risk() + series.allowance_units()
+    <= series.plan.alpha * max(series.discovery_count(), 1)
+}
 
 // Starts a series under LORD, where every test pays for its threshold.
 //
@@ -99,9 +126,18 @@ pub fn Series.saffron(
 }
 
 fn start(settings: Plan) -> Series {
+  claim result.risk() == 0 and result.allowance_units() == settings.starting_allowance
+
   var funds = Purse.empty()
   funds.deposit(settings.starting_allowance)
-  Series { plan: settings, purse: funds, test_count: 0, pending: Map(), discoveries: Set() }
+  Series {
+    plan: settings,
+    purse: funds,
+    test_count: 0,
+    pending: Map(),
+    discoveries: Set(),
+    spent: 0,
+  }
 }
 
 // Starts a test, fixes its threshold and pays for it. Call this before you look at the test's data.
@@ -112,6 +148,12 @@ pub fn Series.ask(edit self) -> Ticket {
   claim identical(@threshold(result.test), some(result.threshold))
   claim every test: Int { @verdict(test) == (old self).verdict(test) }
   claim identical(result.warning, @warning())
+
+  // It's paid for now, out of the allowance.
+  claim @pending.get(result.test) is some(added)
+    and identical(result.threshold, units.to_float(added.threshold))
+    and @risk() == (old self).risk() + @plan.price_of(added.threshold)
+    and @allowance_units() == (old self).allowance_units() - added.stake.total()
 
   stake = @purse.draw()
   threshold = @plan.threshold_for(stake.total())
@@ -136,11 +178,33 @@ pub fn Series.report(edit self, test: Int, p_value: F64) -> Outcome fails BadRep
     other == test or @verdict(other) == (old self).verdict(other)
   }
 
+  // Only a refund takes back risk, and only a refund or a discovery adds to the allowance.
+  claim if succeeds {
+    was = (old @pending)[test]
+    is_refunded = @plan.refunds(p_value)
+    reward = @plan.earned(@discovery_count()) - @plan.earned((old self).discovery_count())
+    @discovery_count()
+        == (old self).discovery_count() + (if result.verdict == :discovery { 1 } else { 0 })
+      and @risk()
+        == (old self).risk() - (if is_refunded { @plan.price_of(was.threshold) } else { 0 })
+      and @allowance_units()
+        == (old self).allowance_units() + reward + (if is_refunded { was.stake.total() } else { 0 })
+  }
+
+  // A test that finds nothing leaves the purse just as it was while the test was pending.
+  claim if succeeds and result.verdict == :no_discovery and not @plan.refunds(p_value) {
+    identical(@purse, old @purse)
+  }
+
   if @verdict(test) is some(standing) { fail :already_decided(standing) }
   if not 0.0 <= p_value <= 1.0 { fail :not_a_p_value }
   entry = @pending.swap_remove(test) else fail :unknown_test
 
-  if @plan.refunds(p_value) { @purse.put_back(entry.stake) }
+  if @plan.refunds(p_value) {
+    @purse.put_back(entry.stake)
+  } else {
+    @spent += @plan.price_of(entry.threshold)
+  }
 
   threshold = units.to_float(entry.threshold)
   verdict: Verdict = if p_value <= threshold { :discovery } else { :no_discovery }

@@ -41,6 +41,9 @@ pub fn to_level(setting: F64) -> Level? { Level.of(try units.from_float(setting)
 // All the allowance that a series has been given. Each discovery is worth alpha, and the starting
 // allowance is an advance on the first.
 pub fn Plan.earned(self, discoveries: Size) -> Amount {
+  claim result <= @alpha * max(discoveries, 1)
+  claim if discoveries > 0 { result == @alpha * discoveries }
+
   if discoveries == 0 { @starting_allowance } else { i128(@alpha) * discoveries }
 }
 
@@ -64,17 +67,27 @@ fn Plan.chance_of_paying(self) -> Chance {
 // What a threshold costs. SAFFRON charges more than the threshold itself, to make up for the tests
 // of noise that it refunds.
 pub fn Plan.price_of(self, threshold: Chance) -> Amount {
+  claim match @rule {
+    :lord => result == threshold
+    :saffron(lambda) => (result - 1) * (one - lambda) < threshold * one <= result * (one - lambda)
+  }
+
   units.divide_up(i128(threshold) * one, @chance_of_paying())
 }
 
 // The highest threshold that a stake pays for.
 pub fn Plan.threshold_for(self, stake: Amount) -> Chance {
+  claim result <= @highest_threshold() and @price_of(result) <= stake
+  claim result == @highest_threshold() or @price_of(result + 1) > stake
+
   if stake >= @price_of(@highest_threshold()) { return @highest_threshold() }
   Int(stake * @chance_of_paying() / one)
 }
 
 // SAFFRON refunds a "candidate", which is a test whose p-value is no more than lambda.
 pub fn Plan.refunds(self, p_value: F64) -> Bool {
+  claim result == (@rule is :saffron(lambda) and p_value <= units.to_float(lambda))
+
   match @rule {
     :lord => false
     :saffron(lambda) => p_value <= units.to_float(lambda)

@@ -7,12 +7,13 @@
 //
 // Each pot gets half as much as the one before and lasts four times as long, which gives the nth
 // test after a deposit about 0.45 / n^1.5 of it.
-import ./units { Amount }
+import ./units { Amount, most }
 
 // The slowest pot lasts for hundreds of millions of tests.
 const pot_count = 16
 
 pub type Purse { pots: [Amount; pot_count] }
+  claim @pots.sum() <= most
 
 pub fn Purse.empty() -> Purse {
   claim result.total() == 0
@@ -23,6 +24,7 @@ pub fn Purse.empty() -> Purse {
 pub fn Purse.total(self) -> Amount { @pots.sum() }
 
 pub fn Purse.deposit(edit self, amount: Amount) {
+  proved require @total() + amount <= most
   claim @total() == (old self).total() + amount
 
   var rest = amount
@@ -51,6 +53,7 @@ pub fn Purse.draw(edit self) -> Purse {
 
 // Returns what was drawn to the pots that it came from.
 pub fn Purse.put_back(edit self, drawn: Purse) {
+  proved require @total() + drawn.total() <= most
   claim @total() == (old self).total() + drawn.total()
 
   for pot in 0..pot_count { @pots[pot] += drawn.pots[pot] }
