@@ -5,6 +5,8 @@ pub module
 
 must only panic explicitly
 
+import bytes { Bytes }
+import json { Json }
 import ./plan { Plan }
 import ./purse { Purse }
 import ./units { Chance }
@@ -58,15 +60,17 @@ pub type Series {
 
   // The prices of the decided tests that weren't refunded.
   spent: Amount,
+
+  // What those tests staked beyond their prices, because a threshold was capped or rounded down.
+  forfeited: Amount,
 }
   claim every test, _ in @pending { 1 <= test <= @test_count and not @discoveries.has(test) }
   claim every test in @discoveries { 1 <= test <= @test_count }
 
-  // Each pending test has paid in full, and nothing has been paid with allowance that wasn't
-  // earned.
+  // Each pending test has paid in full, and every unit that was earned is accounted for.
   claim every _, entry in @pending { @plan.price_of(entry.threshold) <= entry.stake.total() }
-  claim @purse.total() + @pending.values().sum(entry => entry.stake.total()) + @spent
-    <= @plan.earned(@discoveries.size)
+  claim @purse.total() + @pending.values().sum(entry => entry.stake.total()) + @spent + @forfeited
+    == @plan.earned(@discoveries.size)
 
   // No verdict is ever revised.
   claim every method {
@@ -85,6 +89,10 @@ pub type Series {
       }
     }
   }
+
+// A series has to outlast its process, since starting again would grant a second allowance. A
+// reader checks the claims above, and refuses a series whose accounts don't add up.
+pub Series is Json, Bytes { is_saved = true }
 
 // The papers' estimate of the number of false alarms. It's the price of every threshold that has
 // been given out and not refunded, so a pending test counts in full.
@@ -137,6 +145,7 @@ fn start(settings: Plan) -> Series {
     pending: Map(),
     discoveries: Set(),
     spent: 0,
+    forfeited: 0,
   }
 }
 
@@ -203,7 +212,9 @@ pub fn Series.report(edit self, test: Int, p_value: F64) -> Outcome fails BadRep
   if @plan.refunds(p_value) {
     @purse.put_back(entry.stake)
   } else {
-    @spent += @plan.price_of(entry.threshold)
+    price = @plan.price_of(entry.threshold)
+    @spent += price
+    @forfeited += entry.stake.total() - price
   }
 
   threshold = units.to_float(entry.threshold)

@@ -7,6 +7,8 @@
 //
 // Each pot gets half as much as the one before and lasts four times as long, which gives the nth
 // test after a deposit about 0.45 / n^1.5 of it.
+import bytes { Bytes }
+import json { Json }
 import ./units { Amount, most }
 
 // The slowest pot lasts for hundreds of millions of tests.
@@ -14,6 +16,8 @@ const pot_count = 16
 
 pub type Purse { pots: [Amount; pot_count] }
   claim @pots.sum() <= most
+
+pub Purse is Json, Bytes
 
 pub fn Purse.empty() -> Purse {
   claim result.total() == 0

@@ -1,0 +1,61 @@
+import bytes
+import fdr { Series }
+import json
+
+// Test 1 is a discovery, test 2 found nothing and test 3 is pending.
+fn busy_series() -> Series {
+  var series = Series.saffron()
+  for _ in 0..3 { _ = series.ask() }
+  _ = series.report(1, 0.001)
+  _ = series.report(2, 0.9)
+  series
+}
+
+test "a restored series keeps its verdicts and its pending thresholds" {
+  var series = json.decode<Series>(json.encode(busy_series()))
+  expect series.report(1, 0.9) fails :already_decided(:discovery)
+  expect series.report(2, 0.0) fails :already_decided(:no_discovery)
+  expect series.report(3, 0.5).threshold == busy_series().threshold(3)
+  expect series.ask().test == 4
+}
+
+// `finish` reports the oldest pending test, with a p-value in 255ths.
+type Step = start | finish(u8) | restart_from_json | restart_from_bytes
+
+test "a restart changes no later answer" (uses_lord: Bool, steps: List<Step>) {
+  var steady = if uses_lord { Series.lord() } else { Series.saffron() }, restarted = copy steady
+  for step in steps {
+    match step {
+      :start => expect restarted.ask() == steady.ask()
+      :finish(result) => if steady.pending_tests().first() is some(number) {
+        p_value = F64(result) / 255.0
+        expect restarted.report(number, p_value) == steady.report(number, p_value)
+      }
+      :restart_from_json => restarted = json.decode<Series>(json.encode(restarted))
+      :restart_from_bytes => {
+        restarted = bytes.try_decode<Series>(bytes.encode(restarted)) else panic("unreadable")
+      }
+    }
+
+    expect restarted.allowance_units() == steady.allowance_units()
+  }
+}
+
+test "a saved series whose accounts don't add up is refused" {
+  saved = json.encode(busy_series())
+  (good, bad) = each(
+    (`"20312500000000"`, `"20312500000001"`),  // One unit more than was earned
+    (`"20312500000000"`, `"20312499999999"`),
+    (`"20312500000000"`, `"-1"`),
+    (`"20312500000000"`, `"170141183460469231731687303715884105727"`),
+    (`"threshold":1133023694622`, `"threshold":1133023694623`),  // More than its stake pays for
+    (`"discoveries":[1]`, `"discoveries":[]`),
+    (`"discoveries":[1]`, `"discoveries":[3]`),  // Both pending and decided
+    (`"discoveries":[1]`, `"discoveries":[1,4]`),
+    (`"test_count":3`, `"test_count":2`),
+    (`"saffron":500000000000000`, `"saffron":1000000000000000`),
+  )
+
+  expect saved.count(good) == 1
+  expect json.try_decode<Series>(saved.replace(good, bad)) is none
+}
