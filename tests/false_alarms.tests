@@ -1,0 +1,63 @@
+// Checks the statistical promise itself, on simulated tests where the truth is known.
+import fdr { Series }
+import random
+
+data Trial { number: Int, is_real: Bool, p_value: F64 }
+data Tally { real_effects: Int = 0, true_alarms: Int = 0, false_alarms: Int = 0 }
+
+// Runs 300 tests, in batches that are all pending at once. Each batch is reported from the smallest
+// p-value up, as a hopeful user might.
+fn run(take series: Series, edit rng: random.Rng, real_share: F64, batch_size: Int) -> Tally {
+  var tally = Tally {}
+  for _ in 0..300 / batch_size {
+    var batch = List<Trial>()
+    for _ in 0..batch_size {
+      number = series.ask().test
+      is_real = rng.float() < real_share
+      batch.push(Trial { number, is_real, p_value: rng.float().powi(if is_real { 20 } else { 1 }) })
+      if is_real { tally.real_effects += 1 }
+    }
+
+    for trial in batch.sorted_by(trial => trial.p_value) {
+      if series.report(trial.number, trial.p_value).verdict == :no_discovery { continue }
+      if trial.is_real { tally.true_alarms += 1 } else { tally.false_alarms += 1 }
+    }
+  }
+
+  tally
+}
+
+test "on average at most alpha of the discoveries are false, and most real effects are found" {
+  series = each(Series.lord(alpha: 0.1), Series.saffron(alpha: 0.1))
+  real_share = each(0.0, 0.1, 0.5)
+  batch_size = each(1, 20)
+
+  var rng = random.new(2027)
+  tallies = List.filled_by(300, _ => run(series, edit rng, real_share, batch_size))
+  var false_shares = 0.0
+  for tally in tallies {
+    false_shares += F64(tally.false_alarms) / F64(max(tally.false_alarms + tally.true_alarms, 1))
+  }
+
+  expect false_shares / F64(tallies.size) <= 0.1
+  expect 2 * tallies.sum(tally => tally.true_alarms) >= tallies.sum(tally => tally.real_effects)
+}
+
+// `finish` picks a pending test, and gives it two p-values in 255ths.
+type Step = start | finish(u8, u8, u8)
+
+// The papers' bound on the false discovery rate assumes this of a rule.
+test "smaller p-values never lead to a lower threshold" (uses_lord: Bool, steps: List<Step>) {
+  var lucky = if uses_lord { Series.lord(0.5) } else { Series.saffron(0.5) }, unlucky = copy lucky
+  for step in steps {
+    waiting = lucky.pending_tests()
+    match step {
+      :start => expect lucky.ask().threshold >= unlucky.ask().threshold
+      :finish(pick, a, b) => if not waiting.is_empty() {
+        number = waiting[pick % waiting.size]
+        _ = lucky.report(number, F64(min(a, b)) / 255.0)
+        _ = unlucky.report(number, F64(max(a, b)) / 255.0)
+      }
+    }
+  }
+}
