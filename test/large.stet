@@ -1,0 +1,32 @@
+// Runs far more tests than an hourly system ever would, and saves and restores the result.
+import fdr { Series }
+import json
+
+const test_count = 1_000_000
+const backlog = 50_000
+
+// Every other test is a discovery, so the accounts outgrow an Int.
+fn run(name: Str, take series: Series) {
+  started = Clock.monotonic()
+  for _ in 0..test_count {
+    number = series.ask().test - backlog
+    if number > 0 {
+      _ = series.report(number, if number % 2 == 0 { 0.0 } else { 0.9 })
+    }
+  }
+
+  finished = Clock.monotonic()
+  saved = json.encode(series)
+  var restored = json.decode<Series>(saved)
+  if restored.discovery_count() != (test_count - backlog) / 2 { panic("a discovery was lost") }
+  if restored.pending_tests().size != backlog { panic("a pending test was lost") }
+  if restored.ask() != series.ask() { panic("the restored series gives another threshold") }
+
+  Console.print("{name}: {finished - started} to run, leaving {series.allowance()}")
+  Console.print("  {Clock.monotonic() - finished} to save and restore {saved.size} bytes")
+}
+
+fn main() {
+  run("LORD", Series.lord(alpha: 0.5))
+  run("SAFFRON", Series.saffron(alpha: 0.5))
+}
