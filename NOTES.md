@@ -11,3 +11,13 @@
 4. A pending test is budgeted as though it will discover nothing.
 5. I never take more risk of false alarms than my discoveries have earned.
 6. I'm warned whenever the allowance is nearly exhausted.
+
+## Other rules
+- LORD's threshold is at most `alpha`. The published formula passes that only when many discoveries are reported at once, and can then pass 1. SAFFRON's is at most `lambda`, as published.
+- Whatever a test draws beyond the price of a capped threshold is lost, unless SAFFRON refunds the test.
+- When tests overlap, a SAFFRON refund returns all that the test drew. So later thresholds can be higher than the 2021 paper's formula gives, though never above its bound.
+- A pending test never expires.
+- A test's threshold and p-value aren't kept once it's decided. Its verdict is kept forever.
+- A second report of a test is refused even if its p-value is the same.
+- Settings are rounded to 15 decimal places, and one that has to be positive is refused if it rounds to 0.
+- An empty allowance gives thresholds of 0. A p-value of exactly 0 is still a discovery then.

@@ -1,2 +1,89 @@
 # fdr
-Sets the significance threshold for each test in an unending series, by the online rules LORD and SAFFRON.
+A system that tests something every hour at a fixed threshold raises false alarms forever. This package sets the threshold for each test in an unending series, so that on average at most a share `alpha` of its discoveries are false. It spends from a running allowance, and refills it after discoveries, by the online rules LORD and SAFFRON.
+
+Add it to a program with `stet add PATH/TO/THIS/FOLDER stats/fdr`.
+
+```stet
+import stats/fdr { Series }
+
+fn main() {
+  var series = Series.saffron(alpha: 0.05)
+
+  // Ask before you look at a test's data. Any number of tests can be pending.
+  first = series.ask()
+  second = series.ask()
+  Console.print("{first.threshold.to_fixed(5)} {second.threshold.to_fixed(5)}")  // 0.00357 0.00196
+
+  // Report the p-values as they arrive, in any order.
+  Console.print("{series.report(second.test, 0.0004).verdict}")  // discovery
+  outcome = series.report(first.test, 0.03)
+  Console.print("{outcome.verdict}")  // no_discovery
+  if outcome.warning is some(warning) { Log.line("{warning}") }
+}
+```
+
+`stet run demo/main.stet` simulates a year of hourly tests. A fixed threshold of 0.05 raises 120 true alarms and 435 false ones, LORD 110 and none, and SAFFRON 119 and 3.
+
+## Calls
+| Call | What it does |
+|-|-|
+| `Series.lord(…)` | Starts a series in which every test pays its threshold. |
+| `Series.saffron(…)` | Starts one in which a test pays its threshold / (1 − `lambda`), and is refunded if its p-value is at most `lambda`. It usually finds more. |
+| `ask()` | Starts a test. Returns its number, its threshold and any warning. |
+| `report(test, p_value)` | Returns the final verdict, the threshold and any warning. A p-value at or below the threshold is a discovery. To abandon a test, report 1. It fails with `:unknown_test`, `:not_a_p_value` or `:already_decided(verdict)`. |
+| `verdict(test)`, `threshold(test)` | Return a decided test's verdict and a pending test's threshold, or else none. |
+| `pending_tests()`, `test_count`, `discovery_count()` | Say where the series stands. |
+| `allowance()`, `allowance_units()` | Return what's left to spend, as a float or in whole units of 10⁻¹⁵. |
+| `warning()` | Returns a warning while the allowance is nearly exhausted. You can go on testing, but only a very strong result will be a discovery. |
+
+| Setting | Default | Meaning |
+|-|-|-|
+| `alpha` | 0.05 | The share of discoveries that may be false. Each discovery earns this much allowance. |
+| `starting_allowance` | `alpha` / 2 | An advance on the first discovery, of at most `alpha`. |
+| `warn_at` | `starting_allowance` / 20 | The series warns while its allowance is at or below this. |
+| `lambda` | 0.5 | SAFFRON's cutoff for a refund. |
+
+## Surviving a restart
+A new series is a new allowance, so keep one series and save it, as JSON or bytes. Save it after `ask` and before you run the test, and after `report` and before you act on the verdict. Spending from a copy or an older save voids the guarantee.
+
+```stet
+import io
+import json
+import stats/fdr { Series }
+
+fn load() -> Series {
+  saved = io.read("series.json") catch io.Error { reason: :missing, .. } { return Series.saffron() }
+  json.decode<Series>(saved)
+}
+
+fn main() {
+  _lock = io.lock("./")
+  var series = load()
+  ticket = series.ask()
+  io.save("series.json", json.encode(series))
+  Console.print("test {ticket.test} has a threshold of {ticket.threshold}")
+}
+```
+
+## The statistics
+The rules are LORD++ (Ramdas and others, 2017) and SAFFRON (Ramdas and others, 2018), with pending tests treated as in Zrnic, Ramdas and Jordan (2021). Those papers bound the false discovery rate when the p-values of noise are valid and independent, and the timing of tests and reports doesn't depend on them. Tests on overlapping data aren't independent.
+
+Both rules spread each deposit over the tests that follow it. Here the nth test gets
+
+    γ(n) = Σ w·r·(1 − r)^(n − 1)   over k = 0 to 15, where r = 2^−(2k + 1) and w = 2^−min(k + 1, 15)
+
+which is about 0.45 / n^1.5. Other tools default to other sequences, so their thresholds differ. This one lets `ask` and `report` take constant time, about 0.1 µs for the pair. Memory grows only with pending tests and discoveries.
+
+## What's proved
+- A test keeps the threshold that `ask` returned until it's decided, and it's a discovery exactly when its p-value is at or below that threshold.
+- No call revises a verdict. A report is accepted exactly when its test is pending and its p-value is from 0 to 1, and one that's refused changes nothing.
+- The allowance never goes negative, and every unit that was earned is accounted for.
+- A test is paid for in full when it's asked for. If it then finds nothing and gets no refund, the allowance stays just as it was while the test was pending.
+- The prices of all tests that are pending or weren't refunded, plus the allowance, never exceed `alpha` times the number of discoveries, or `alpha` if there are none. This is the bound that the papers' guarantees rest on.
+- `ask` and `report` return a warning exactly when they leave the allowance at or below `warn_at`.
+
+## What's only tested
+- The thresholds match the published formulas, within the limits in NOTES.md, and smaller p-values never lead to lower thresholds.
+- The false discovery rate stays under `alpha` in simulations. The theorem itself is the papers'.
+- Settings are checked, and are converted between floats and units correctly.
+- A saved series reads back and carries on the same. Its accounts are checked each time that it's read, but that can't notice an old copy or a careful forgery.
