@@ -44,7 +44,7 @@ fn main() {
 | `lambda` | 0.5 | SAFFRON's cutoff for a refund. |
 
 ## Surviving a restart
-A new series is a new allowance, so keep one series and save it, as JSON or bytes. Save it after `ask` and before you run the test, and after `report` and before you act on the verdict. Spending from a copy or an older save voids the guarantee.
+A new series is a new allowance, so keep one series and save it, as JSON or bytes. Save it after `ask` and before you run the test, and after `report` and before you act on the verdict. Spending from a copy or an older save voids the guarantee. This example needs `may edit ./` in your program's limits.
 
 ```stet
 import io
