@@ -46,6 +46,10 @@ pub fn Purse.draw(edit self) -> Purse {
 
   var drawn = Purse.empty()
   for pot in 0..pot_count {
+    // Units only move from one purse to the other.
+    invariant @pots.sum() + drawn.pots.sum() == (old @pots).sum()
+    invariant every later in pot..pot_count { drawn.pots[later] == 0 }
+
     // Rounding down would strand the last units in each pot.
     share = units.divide_up(@pots[pot], 2 << (2 * pot))
     @pots[pot] -= share
