@@ -1,4 +1,5 @@
 import bytes
+import codec
 import fdr { Series }
 import json
 
@@ -17,6 +18,30 @@ test "a restored series keeps its verdicts and its pending thresholds" {
   expect series.report(2, 0.0) fails :already_decided(:no_discovery)
   expect series.report(3, 0.5).threshold == busy_series().threshold(3)
   expect series.ask().test == 4
+}
+
+// The first version of the package saved these after the calls in `busy_series`. Users have saves
+// like them, so never write them again.
+const lord_json: Str = embed "golden/lord.json"
+const lord_hex: Str = embed "golden/lord.hex"
+const saffron_json: Str = embed "golden/saffron.json"
+const saffron_hex: Str = embed "golden/saffron.hex"
+
+fn from_hex(hex: Str) -> Series {
+  bytes.try_decode<Series>(codec.from_hex(hex.trim()) else panic("not hex")) else panic("refused")
+}
+
+test "a series that the first version saved carries on" {
+  (as_json, as_hex, pending, allowance, next) = each(
+    (lord_json, lord_hex, 0.002266047389244, 0.036674044776639, 0.00854992551473),
+    (saffron_json, saffron_hex, 0.001133023694622, 0.043816901919503, 0.005887865983172),
+  )
+
+  var series = each(json.decode<Series>(as_json), from_hex(as_hex))
+  expect series.verdict(1) == :discovery and series.verdict(2) == :no_discovery
+  expect series.threshold(3) == pending and series.allowance() == allowance
+  ticket = series.ask()
+  expect ticket.test == 4 and ticket.threshold == next
 }
 
 // `finish` reports the oldest pending test, with a p-value in 255ths.
