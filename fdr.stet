@@ -67,6 +67,10 @@ pub type Series {
   claim every test, _ in @pending { 1 <= test <= @test_count and not @discoveries.has(test) }
   claim every test in @discoveries { 1 <= test <= @test_count }
 
+  // A pending test's threshold is the highest that its stake pays for, and never past the cap.
+  claim every _, entry in @pending { entry.threshold == @plan.threshold_for(entry.stake.total()) }
+  claim every _, entry in @pending { entry.threshold <= @plan.highest_threshold() }
+
   // Each pending test has paid in full, and every unit that was earned is accounted for.
   claim every _, entry in @pending { @plan.price_of(entry.threshold) <= entry.stake.total() }
   claim @purse.total() + @pending.values().sum(entry => entry.stake.total()) + @spent + @forfeited
@@ -91,7 +95,7 @@ pub type Series {
   }
 
 // A series has to outlast its process, since starting again would grant a second allowance. A
-// reader checks the claims above, and refuses a series whose accounts don't add up.
+// reader checks the claims above, and refuses a series whose thresholds or accounts break them.
 pub Series is Json, Bytes { is_saved = true }
 
 // The papers' estimate of the number of false alarms. It's the price of every threshold that has

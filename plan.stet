@@ -49,7 +49,9 @@ pub fn Plan.earned(self, discoveries: Size) -> Amount {
 
 // The most that a threshold can be. When many discoveries come back at once, LORD's formula can
 // pass 1, which would make a discovery of any result. So it's held to alpha.
-fn Plan.highest_threshold(self) -> Level {
+pub fn Plan.highest_threshold(self) -> Level {
+  claim result == if @rule is :saffron(lambda) { lambda } else { @alpha }
+
   match @rule {
     :lord => @alpha
     :saffron(lambda) => lambda

@@ -74,13 +74,56 @@ test "a saved series whose accounts don't add up is refused" {
     (`"20312500000000"`, `"-1"`),
     (`"20312500000000"`, `"170141183460469231731687303715884105727"`),
     (`"threshold":1133023694622`, `"threshold":1133023694623`),  // More than its stake pays for
+    (`"threshold":1133023694622`, `"threshold":1133023694621`),  // Less than it was given
+    (`"saffron":500000000000000`, `"saffron":400000000000000`),  // Another price than it paid
     (`"discoveries":[1]`, `"discoveries":[]`),
     (`"discoveries":[1]`, `"discoveries":[3]`),  // Both pending and decided
     (`"discoveries":[1]`, `"discoveries":[1,4]`),
+    (`"discoveries":[1]`, `"discoveries":[1,1]`),
     (`"test_count":3`, `"test_count":2`),
     (`"saffron":500000000000000`, `"saffron":1000000000000000`),
   )
 
   expect saved.count(good) == 1
   expect json.try_decode<Series>(saved.replace(good, bad)) is none
+}
+
+// After a burst of discoveries a stake pays for far more than the cap, so the accounts still add up
+// if its threshold is raised.
+test "a saved series whose pending threshold is past the cap is refused" {
+  (new, cap) = each(
+    (Series.lord(alpha: 0.05), 50_000_000_000_000),
+    (Series.saffron(lambda: 0.3), 300_000_000_000_000),
+  )
+
+  var series = copy new
+  for _ in 0..1000 { _ = series.ask() }
+  for number in 1..=1000 { _ = series.report(number, 0.0) }
+  _ = series.ask()
+
+  saved = json.encode(series)
+  expect json.decode<Series>(saved).threshold(1001) == series.threshold(1001)
+  expect saved.count("\"threshold\":{cap},") == 1
+
+  raised = each(cap + 1, 1_000_000_000_000_000)
+  forged = saved.replace("\"threshold\":{cap},", "\"threshold\":{raised},")
+  expect json.try_decode<Series>(forged) is none
+}
+
+// A save has no checksum, so damage can still change a test's number.
+test "damaged bytes never change a pending threshold or the allowance" {
+  series = busy_series()
+  var saved = bytes.encode(series)
+  for at in 0..saved.size {
+    expect bytes.try_decode<Series>(saved[..at]) is none
+    for bit in 0..8 {
+      saved[at] ^= 1 << bit
+      if bytes.try_decode<Series>(saved) is some(damaged) {
+        expect damaged.allowance_units() == series.allowance_units()
+        expect damaged.pending_tests().map(test => damaged.threshold(test)) == [series.threshold(3)]
+      }
+
+      saved[at] ^= 1 << bit
+    }
+  }
 }
