@@ -168,8 +168,14 @@ pub fn Series.ask(edit self) -> Ticket {
     and @risk() == (old self).risk() + @plan.price_of(added.threshold)
     and @allowance_units() == (old self).allowance_units() - added.stake.total()
 
+  // The float that the user is given risks no more than was paid, to within a quarter of a unit.
+  claim (result.threshold * 1e15 - F64(@pending[result.test].threshold)).abs() <= 0.25
+  claim 0.0 <= result.threshold <= units.to_float(@plan.highest_threshold())
+
   stake = @purse.draw()
   threshold = @plan.threshold_for(stake.total())
+  proof units.floats_lose_nothing(0, threshold)
+  proof units.floats_lose_nothing(threshold, @plan.highest_threshold())
   @test_count += 1
   @pending[@test_count] = Pending { threshold, stake }
   Ticket { test: @test_count, threshold: units.to_float(threshold), warning: @warning() }
@@ -185,6 +191,20 @@ pub fn Series.report(edit self, test: Int, p_value: F64) -> Outcome fails BadRep
       and (result.verdict == :discovery) == (p_value <= result.threshold)
       and @verdict(test) == result.verdict
       and identical(result.warning, @warning())
+  }
+
+  // No p-value is a discovery unless its test paid for it, and none is missed that was paid for.
+  claim if succeeds {
+    paid_for = F64((old @pending)[test].threshold)
+    match result.verdict {
+      :discovery => p_value * 1e15 <= paid_for + 0.5
+      :no_discovery => p_value * 1e15 >= paid_for - 0.5
+    }
+  }
+
+  // However much has been earned, a p-value past the cap is no discovery. Nor is an abandoned test.
+  claim if succeeds and result.verdict == :discovery {
+    p_value <= units.to_float(@plan.highest_threshold()) and p_value < 1.0
   }
 
   claim every other: Int {
@@ -222,6 +242,8 @@ pub fn Series.report(edit self, test: Int, p_value: F64) -> Outcome fails BadRep
   }
 
   threshold = units.to_float(entry.threshold)
+  proof units.comparing_is_close(p_value, entry.threshold)
+  proof units.floats_lose_nothing(entry.threshold, @plan.highest_threshold())
   verdict: Verdict = if p_value <= threshold { :discovery } else { :no_discovery }
   if verdict == :discovery {
     @purse.deposit(@plan.earned(@discoveries.size + 1) - @plan.earned(@discoveries.size))
@@ -239,6 +261,9 @@ pub fn Series.verdict(self, test: Int) -> Verdict? {
 
 // Returns none unless the test is pending.
 pub fn Series.threshold(self, test: Int) -> F64? {
+  claim (result is not none) == @pending.has(test)
+  claim if result is some(given) { identical(given, F64(@pending[test].threshold) / 1e15) }
+
   units.to_float((try @pending.get(test)).threshold)
 }
 
@@ -248,7 +273,11 @@ pub fn Series.pending_tests(self) -> List<Int> { @pending.keys().sorted() }
 pub fn Series.discovery_count(self) -> Size { @discoveries.size }
 
 // What's left to spend, on the same scale as alpha. Pending tests have already been paid for.
-pub fn Series.allowance(self) -> F64 { units.to_float(@allowance_units()) }
+pub fn Series.allowance(self) -> F64 {
+  claim identical(result, F64(@allowance_units()) / 1e15)
+
+  units.to_float(@allowance_units())
+}
 
 // The exact allowance, where a probability of 1 is 10^15 units.
 pub fn Series.allowance_units(self) -> Amount { @purse.total() }

@@ -13,11 +13,37 @@ pub type Amount = i128 where 0 <= it <= most
 
 // Rounds to the nearest unit. Returns none for anything outside 0 to 1, including NaN.
 pub fn from_float(probability: F64) -> Chance? {
+  claim (result is not none) == (0.0 <= probability <= 1.0)
+
+  // The bound is half a unit, and some more for the rounding of the floats themselves.
+  claim if result is some(chance) { (F64(chance) - probability * 1e15).abs() <= 0.75 }
+
   if not 0.0 <= probability <= 1.0 { return none }
   (probability * F64(one)).round().to_int(0, one)
 }
 
-pub fn to_float(amount: Amount) -> F64 { F64(amount) / F64(one) }
+// Users are given floats, and p-values are judged by them, so the accounts only mean something if
+// this is right.
+pub fn to_float(amount: Amount) -> F64 {
+  claim identical(result, F64(amount) / 1e15)
+  claim if amount <= one { (result * 1e15 - F64(amount)).abs() <= 0.25 }
+  claim if amount < one { result < 1.0 }
+
+  F64(amount) / F64(one)
+}
+
+// A float tells every probability from the next, so comparing floats is as good as comparing units.
+pub proof fn floats_lose_nothing(a: Chance, b: Chance) {
+  claim from_float(to_float(a)) == a
+  claim (to_float(a) <= to_float(b)) == (a <= b)
+}
+
+// Comparing a p-value with a threshold's float is right to within half a unit.
+pub proof fn comparing_is_close(p_value: F64, threshold: Chance) {
+  require 0.0 <= p_value <= 1.0
+  claim if p_value <= to_float(threshold) { p_value * 1e15 <= F64(threshold) + 0.5 }
+  claim if not p_value <= to_float(threshold) { p_value * 1e15 >= F64(threshold) - 0.5 }
+}
 
 pub fn divide_up(amount: Amount, divisor: Int) -> Amount {
   require divisor > 0
