@@ -168,6 +168,19 @@ pub fn Series.ask(edit self) -> Ticket {
     and @risk() == (old self).risk() + @plan.price_of(added.threshold)
     and @allowance_units() == (old self).allowance_units() - added.stake.total()
 
+  // It stakes its share of the allowance, and gets the highest threshold that the stake pays for.
+  claim @pending[result.test].stake.is_share_of(old @purse)
+  claim {
+    given = @pending[result.test].threshold
+    paid = (old self).allowance_units() - @allowance_units()
+    given == @plan.highest_threshold() or @plan.price_of(given + 1) > paid
+  }
+
+  // Under LORD, a threshold is 0 only if the allowance is empty.
+  claim if @plan.rule is :lord {
+    (result.threshold > 0.0) == ((old self).allowance_units() > 0)
+  }
+
   // The float that the user is given risks no more than was paid, to within a quarter of a unit.
   claim (result.threshold * 1e15 - F64(@pending[result.test].threshold)).abs() <= 0.25
   claim 0.0 <= result.threshold <= units.to_float(@plan.highest_threshold())
@@ -175,6 +188,7 @@ pub fn Series.ask(edit self) -> Ticket {
   stake = @purse.draw()
   threshold = @plan.threshold_for(stake.total())
   proof units.floats_lose_nothing(0, threshold)
+  proof units.floats_lose_nothing(threshold, 0)
   proof units.floats_lose_nothing(threshold, @plan.highest_threshold())
   @test_count += 1
   @pending[@test_count] = Pending { threshold, stake }

@@ -40,15 +40,36 @@ pub fn Purse.deposit(edit self, amount: Amount) {
   @pots[pot_count - 1] += rest
 }
 
-// Takes out one test's share: 1/2 of the first pot, 1/8 of the second, 1/32 of the third and so on.
+spec fn share_of(balance: Int, pot: Int) -> Int { balance.ceil_div(1 << (2 * pot + 1)) }
+
+// One test's share is 1/2 of the first pot, 1/8 of the second, 1/32 of the third and so on, each
+// rounded up.
+pub spec fn Purse.is_share_of(self, whole: Purse) -> Bool {
+  every pot in 0..pot_count { @pots[pot] == share_of(whole.pots[pot], pot) }
+}
+
+// Takes out one test's share.
 pub fn Purse.draw(edit self) -> Purse {
   claim @total() + result.total() == (old self).total()
+  claim result.is_share_of(old self)
+  claim every pot in 0..pot_count { @pots[pot] == (old @pots)[pot] - result.pots[pot] }
+
+  // No test is starved while there's allowance, and none takes much more than half of it.
+  claim (result.total() > 0) == ((old self).total() > 0)
+  claim 2 * result.total() <= (old self).total() + 2 * pot_count
 
   var drawn = Purse.empty()
   for pot in 0..pot_count {
     // Units only move from one purse to the other.
     invariant @pots.sum() + drawn.pots.sum() == (old @pots).sum()
-    invariant every later in pot..pot_count { drawn.pots[later] == 0 }
+    invariant every later in pot..pot_count {
+      drawn.pots[later] == 0 and @pots[later] == (old @pots)[later]
+    }
+
+    invariant every done in 0..pot {
+      drawn.pots[done] == share_of((old @pots)[done], done)
+        and @pots[done] == (old @pots)[done] - drawn.pots[done]
+    }
 
     // Rounding down would strand the last units in each pot.
     share = units.divide_up(@pots[pot], 2 << (2 * pot))
