@@ -27,9 +27,17 @@ pub fn Purse.empty() -> Purse {
 
 pub fn Purse.total(self) -> Amount { @pots.sum() }
 
+// What a pot gets of a deposit: 1/2 for the first, 1/4 for the second and so on, and the rest for
+// the last.
+spec fn part_of(amount: Int, pot: Int) -> Int {
+  left = amount.ceil_div(1 << pot)
+  if pot == pot_count - 1 { left } else { left / 2 }
+}
+
 pub fn Purse.deposit(edit self, amount: Amount) {
   proved require @total() + amount <= most
   claim @total() == (old self).total() + amount
+  claim every pot in 0..pot_count { @pots[pot] == (old @pots)[pot] + part_of(amount, pot) }
 
   var rest = amount
   for pot in 0..pot_count - 1 {
@@ -84,6 +92,7 @@ pub fn Purse.draw(edit self) -> Purse {
 pub fn Purse.put_back(edit self, drawn: Purse) {
   proved require @total() + drawn.total() <= most
   claim @total() == (old self).total() + drawn.total()
+  claim every pot in 0..pot_count { @pots[pot] == (old @pots)[pot] + drawn.pots[pot] }
 
   for pot in 0..pot_count { @pots[pot] += drawn.pots[pot] }
 }
