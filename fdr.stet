@@ -122,6 +122,13 @@ pub fn Series.lord(
   starting_allowance: F64? = none,
   warn_at: F64? = none,
 ) -> Series fails BadSetting {
+  claim succeeds == plan.are_valid(alpha, starting_allowance, warn_at)
+  claim if succeeds {
+    result.is_new()
+      and result.plan.rule is :lord
+      and result.plan.has_settings(alpha, starting_allowance, warn_at)
+  }
+
   start(Plan.new(:lord, alpha, starting_allowance, warn_at))
 }
 
@@ -133,12 +140,30 @@ pub fn Series.saffron(
   warn_at: F64? = none,
   lambda: F64 = 0.5,
 ) -> Series fails BadSetting {
+  claim succeeds
+    == (plan.are_valid(alpha, starting_allowance, warn_at)
+      and 0 < (units.from_float(lambda) else 0) < units.one)
+  claim if succeeds {
+    result.is_new()
+      and result.plan.rule is :saffron(kept)
+      and units.is_near(kept, lambda)
+      and result.plan.has_settings(alpha, starting_allowance, warn_at)
+  }
+
   cutoff = plan.to_level(lambda) else fail :lambda
   start(Plan.new(:saffron(cutoff), alpha, starting_allowance, warn_at))
 }
 
+// A new series has run no test and taken no risk, and has just its starting allowance.
+pub spec fn Series.is_new(self) -> Bool {
+  @test_count == 0
+    and @discovery_count() == 0
+    and @risk() == 0
+    and @allowance_units() == @plan.starting_allowance
+}
+
 fn start(settings: Plan) -> Series {
-  claim result.risk() == 0 and result.allowance_units() == settings.starting_allowance
+  claim result.is_new() and result.plan == settings
 
   var funds = Purse.empty()
   funds.deposit(settings.starting_allowance)

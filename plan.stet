@@ -22,8 +22,38 @@ pub BadSetting is Shown {
   }
 }
 
+// Whether the settings are in range, once they're rounded to units.
+pub spec fn are_valid(alpha: F64, starting_allowance: F64?, warn_at: F64?) -> Bool {
+  target = units.from_float(alpha) else return false
+  if starting_allowance is some(given) {
+    if not (units.from_float(given) is some(start) and 0 < start <= target) { return false }
+  }
+
+  0 < target < one and 0.0 <= (warn_at else 0.0) <= 1.0
+}
+
+// Whether the plan has the settings that the user gave, and the defaults for the rest.
+pub spec fn Plan.has_settings(self, alpha: F64, starting_allowance: F64?, warn_at: F64?) -> Bool {
+  has_start = match starting_allowance {
+    some(given) => units.is_near(@starting_allowance, given)
+    none => @alpha <= 2 * @starting_allowance <= @alpha + 1
+  }
+
+  has_warning = match warn_at {
+    some(given) => units.is_near(@warn_at, given)
+    none => 20 * @warn_at <= @starting_allowance < 20 * (@warn_at + 1)
+  }
+
+  units.is_near(@alpha, alpha) and has_start and has_warning
+}
+
 pub fn Plan.new(rule: Rule, alpha: F64, starting_allowance: F64?, warn_at: F64?) -> Plan
     fails BadSetting {
+  claim succeeds == are_valid(alpha, starting_allowance, warn_at)
+  claim if succeeds {
+    result.rule == rule and result.has_settings(alpha, starting_allowance, warn_at)
+  }
+
   target = to_level(alpha) else fail :alpha
   start = if starting_allowance is some(given) {
     to_level(given) else fail :starting_allowance
@@ -36,13 +66,17 @@ pub fn Plan.new(rule: Rule, alpha: F64, starting_allowance: F64?, warn_at: F64?)
   Plan { rule, alpha: target, starting_allowance: start, warn_at: low }
 }
 
-pub fn to_level(setting: F64) -> Level? { Level.of(try units.from_float(setting)) }
+pub fn to_level(setting: F64) -> Level? {
+  claim if 1e-15 <= setting <= 0.999999999999999 { result is not none }
+
+  Level.of(try units.from_float(setting))
+}
 
 // All the allowance that a series has been given. Each discovery is worth alpha, and the starting
 // allowance is an advance on the first.
 pub fn Plan.earned(self, discoveries: Size) -> Amount {
   claim result <= @alpha * max(discoveries, 1)
-  claim if discoveries > 0 { result == @alpha * discoveries }
+  claim result == if discoveries > 0 { @alpha * discoveries } else { @starting_allowance }
 
   if discoveries == 0 { @starting_allowance } else { i128(@alpha) * discoveries }
 }

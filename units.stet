@@ -11,12 +11,15 @@ pub const most: i128 = i128(one) << 56
 // A sum of probabilities. An Int could overflow after some thousands of discoveries.
 pub type Amount = i128 where 0 <= it <= most
 
+// The bound is half a unit, and some more for the rounding of the floats themselves.
+pub spec fn is_near(chance: Chance, probability: F64) -> Bool {
+  (F64(chance) - probability * 1e15).abs() <= 0.75
+}
+
 // Rounds to the nearest unit. Returns none for anything outside 0 to 1, including NaN.
 pub fn from_float(probability: F64) -> Chance? {
   claim (result is not none) == (0.0 <= probability <= 1.0)
-
-  // The bound is half a unit, and some more for the rounding of the floats themselves.
-  claim if result is some(chance) { (F64(chance) - probability * 1e15).abs() <= 0.75 }
+  claim if result is some(chance) { is_near(chance, probability) }
 
   if not 0.0 <= probability <= 1.0 { return none }
   (probability * F64(one)).round().to_int(0, one)

@@ -159,3 +159,29 @@ test "settings are checked" {
   expect Series.lord(warn_at: each(-0.1, 1.1, 0.0 / 0.0)) fails :warn_at
   expect Series.lord(alpha: 1e-15).allowance_units() == 1
 }
+
+test "settings are rounded to the nearest unit before they're checked" {
+  expect Series.lord(starting_allowance: each(1.51e-15, 2.49e-15)).allowance_units() == 2
+  expect Series.lord(starting_allowance: 0.51e-15).allowance_units() == 1
+  expect Series.lord(starting_allowance: 0.49e-15) fails :starting_allowance
+  expect Series.lord(alpha: 0.9999999999999996) fails :alpha
+  expect Series.saffron(lambda: 0.9999999999999996) fails :lambda
+}
+
+test "even with the loosest settings, an abandoned test is no discovery and gets no refund" {
+  loosest = 0.999999999999999
+  var series =
+    each(Series.lord(loosest, loosest), Series.saffron(loosest, loosest, lambda: loosest))
+  for _ in 0..1000 { _ = series.ask() }
+  for number in 1..=1000 { _ = series.report(number, 0.0) }
+
+  ticket = series.ask()
+  held = series.allowance_units()
+  expect series.report(ticket.test, 1.0).verdict == :no_discovery
+  expect series.allowance_units() == held
+}
+
+test "a refused setting is named in its message" {
+  bad = each(fdr.BadSetting.all)
+  expect "{bad}".starts_with("{bad.name} must be ")
+}
