@@ -225,6 +225,10 @@ pub fn Series.ask(edit self) -> Ticket {
 pub fn Series.report(edit self, test: Int, p_value: F64) -> Outcome fails BadReport {
   claim succeeds == ((old self).threshold(test) is not none and 0.0 <= p_value <= 1.0)
   claim if fails { identical(self, old self) }
+
+  // A repeated report is told the verdict that stands, whatever its p-value.
+  claim if (old self).verdict(test) is some(standing) { fails :already_decided(standing) }
+
   claim if succeeds {
     identical(some(result.threshold), (old self).threshold(test))
       and (result.verdict == :discovery) == (p_value <= result.threshold)
@@ -268,6 +272,9 @@ pub fn Series.report(edit self, test: Int, p_value: F64) -> Outcome fails BadRep
     identical(@purse, old @purse)
   }
 
+  // So does one that's abandoned, under any settings.
+  claim if succeeds and p_value == 1.0 { identical(@purse, old @purse) }
+
   if @verdict(test) is some(standing) { fail :already_decided(standing) }
   if not 0.0 <= p_value <= 1.0 { fail :not_a_p_value }
   entry = @pending.swap_remove(test) else fail :unknown_test
@@ -294,6 +301,10 @@ pub fn Series.report(edit self, test: Int, p_value: F64) -> Outcome fails BadRep
 
 // Returns none if the test is pending, or hasn't been started.
 pub fn Series.verdict(self, test: Int) -> Verdict? {
+  // Every test that was started is either pending or decided, and never both.
+  claim (result is not none) == (1 <= test <= @test_count and @threshold(test) is none)
+  claim (result == :discovery) == @discoveries.has(test)
+
   if not 1 <= test <= @test_count or @pending.has(test) { return none }
   if @discoveries.has(test) { :discovery } else { :no_discovery }
 }
@@ -307,7 +318,12 @@ pub fn Series.threshold(self, test: Int) -> F64? {
 }
 
 // The tests that are waiting for a report, oldest first.
-pub fn Series.pending_tests(self) -> List<Int> { @pending.keys().sorted() }
+pub fn Series.pending_tests(self) -> List<Int> {
+  claim result.is_sorted() and result.size == @pending.size
+  claim every test: Int { result.has(test) == (@threshold(test) is not none) }
+
+  @pending.keys().sorted()
+}
 
 pub fn Series.discovery_count(self) -> Size { @discoveries.size }
 
@@ -324,6 +340,9 @@ pub fn Series.allowance_units(self) -> Amount { @purse.total() }
 // Returns a warning for as long as the allowance is at or below warn_at.
 pub fn Series.warning(self) -> Warning? {
   claim (result is not none) == (@allowance_units() <= @plan.warn_at)
+  claim if result is some(given) {
+    identical(given.allowance, @allowance()) and given.pending_count == @pending.size
+  }
 
   if @allowance_units() > @plan.warn_at { return none }
   Warning { allowance: @allowance(), pending_count: @pending.size }

@@ -185,3 +185,13 @@ test "a refused setting is named in its message" {
   bad = each(fdr.BadSetting.all)
   expect "{bad}".starts_with("{bad.name} must be ")
 }
+
+test "a refused report says why" {
+  (refusal, message) = each(
+    (fdr.BadReport.unknown_test, "no test has been given that number"),
+    (fdr.BadReport.not_a_p_value, "a p-value must be from 0 to 1"),
+    (fdr.BadReport.already_decided(:discovery), "the test already has its verdict: discovery"),
+  )
+
+  expect "{refusal}" == message
+}
