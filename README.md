@@ -27,8 +27,8 @@ fn main() {
 ## Calls
 | Call | What it does |
 |-|-|
-| `Series.lord(…)` | Starts a series in which every test pays its threshold. |
-| `Series.saffron(…)` | Starts one in which a test pays its threshold / (1 − `lambda`), and is refunded if its p-value is at most `lambda`. It usually finds more. |
+| `Series.lord(…)` | Starts a series in which every test pays its threshold, which is capped at `alpha`. |
+| `Series.saffron(…)` | Starts one in which a test pays its threshold / (1 − `lambda`), and is refunded if its p-value is at most `lambda`. Thresholds are capped at `lambda`. It usually finds more. |
 | `ask()` | Starts a test. Returns its number, its threshold and any warning. |
 | `report(test, p_value)` | Returns the final verdict, the threshold and any warning. A p-value at or below the threshold is a discovery. To abandon a test, report 1. It fails with `:unknown_test`, `:not_a_p_value` or `:already_decided(verdict)`. |
 | `verdict(test)`, `threshold(test)` | Return a decided test's verdict and a pending test's threshold, or else none. |
@@ -75,15 +75,32 @@ Both rules spread each deposit over the tests that follow it. Here the nth test 
 which is about 0.45 / n^1.5. Other tools default to other sequences, so their thresholds differ. This one lets `ask` and `report` take constant time, about 0.1 µs for the pair. Memory grows only with pending tests and discoveries.
 
 ## What's proved
+Thresholds and verdicts:
 - A test keeps the threshold that `ask` returned until it's decided, and it's a discovery exactly when its p-value is at or below that threshold.
-- No call revises a verdict. A report is accepted exactly when its test is pending and its p-value is from 0 to 1, and one that's refused changes nothing.
-- The allowance never goes negative, and every unit that was earned is accounted for.
+- No call revises a verdict. A report is accepted exactly when its test is pending and its p-value is from 0 to 1. One that's refused changes nothing, and one that's repeated is told the verdict that stands.
+- Each test stakes a set share of the allowance, and gets the highest threshold that the stake pays for, up to the cap. Under LORD a threshold is 0 only when the allowance is empty.
+- No threshold passes the cap, so no p-value above the cap is a discovery. A test that's abandoned is never a discovery, and is never refunded.
+- Every test that was started is either pending or decided, and `pending_tests` lists just the pending ones, oldest first.
+
+The allowance:
+- It never goes negative, and every unit that was earned is accounted for.
 - A test is paid for in full when it's asked for. If it then finds nothing and gets no refund, the allowance stays just as it was while the test was pending.
 - The prices of all tests that are pending or weren't refunded, plus the allowance, never exceed `alpha` times the number of discoveries, or `alpha` if there are none. This is the bound that the papers' guarantees rest on.
-- `ask` and `report` return a warning exactly when they leave the allowance at or below `warn_at`.
+- `ask` and `report` return a warning exactly when they leave the allowance at or below `warn_at`. It says how much is left, and how many tests are pending.
+
+Floats and units:
+- The accounts above are exact, in units of 10⁻¹⁵. The float that you're given as a threshold, and that your p-value is judged by, is within a quarter of a unit of the threshold that was paid for. `allowance()` is the units divided by 10¹⁵, in floating point.
+- A series starts under the rule that you chose, with each setting within three quarters of a unit of what you gave. Settings are accepted exactly when they're in range after that rounding.
+
+The proofs are about the calls on one series. They don't cover a caller who looks at the data before `ask`, or who spends from a copy or an older save.
+
+## What's checked at run time
+- Each time that a series is read, its accounts have to add up, no test can be both pending and a discovery, and each pending threshold has to be just what its stake pays for, up to the cap. Otherwise it's refused. A save has no checksum or signature, so this can't notice an old copy, or an edit that keeps those rules, such as one to `warn_at` or to which tests were discoveries.
+- `ask` panics if a series has already had 2⁵⁶ tests.
 
 ## What's only tested
-- The thresholds match the published formulas, within the limits in NOTES.md, and smaller p-values never lead to lower thresholds.
+- Over a run of tests, the shares add up to the spending sequence above and the thresholds match the published formulas, within the limits in NOTES.md. Smaller p-values never lead to lower thresholds.
 - The false discovery rate stays under `alpha` in simulations. The theorem itself is the papers'.
-- Settings are checked, and are converted between floats and units correctly.
-- A saved series reads back and carries on the same. Its accounts are checked each time that it's read, but that can't notice an old copy or a careful forgery.
+- Settings round to the nearest unit, and `alpha` and `lambda` have the defaults above.
+- A refusal of a setting, an unknown test or a bad p-value gives the right reason.
+- A saved series reads back and carries on the same, even if the first version of this package saved it.
