@@ -34,7 +34,9 @@ fn main() {
 | `verdict(test)`, `threshold(test)` | Return a decided test's verdict and a pending test's threshold, or else none. |
 | `pending_tests()`, `test_count`, `discovery_count()` | Say where the series stands. |
 | `allowance()`, `allowance_units()` | Return what's left to spend, as a float or in whole units of 10⁻¹⁵. |
-| `warning()` | Returns a warning while the allowance is nearly exhausted. You can go on testing, but only a very strong result will be a discovery. |
+| `warning()` | Returns a warning while the allowance is nearly exhausted. You can go on testing, but only a very strong result will be a discovery. After many discoveries, thresholds can fall very low long before it warns. |
+
+A test whose threshold is capped still pays what the uncapped one would have cost. That can be far more than its price, as when a batch of discoveries has just been reported.
 
 | Setting | Default | Meaning |
 |-|-|-|
@@ -78,7 +80,7 @@ which is about 0.45 / n^1.5. Other tools default to other sequences, so their th
 Thresholds and verdicts:
 - A test keeps the threshold that `ask` returned until it's decided, and it's a discovery exactly when its p-value is at or below that threshold.
 - No call revises a verdict. A report is accepted exactly when its test is pending and its p-value is from 0 to 1. One that's refused changes nothing, and one that's repeated is told the verdict that stands.
-- Each test stakes a set share of the allowance, and gets the highest threshold that the stake pays for, up to the cap. Under LORD a threshold is 0 only when the allowance is empty.
+- Each test takes a stake out of the allowance, and gets the highest threshold that the stake pays for, up to the cap. That the stakes follow the spending sequence is only tested. Under LORD a threshold is 0 only when the allowance is empty.
 - No threshold passes the cap, so no p-value above the cap is a discovery. A test that's abandoned is never a discovery, and is never refunded.
 - Every test that was started is either pending or decided, and `pending_tests` lists just the pending ones, oldest first.
 
@@ -95,7 +97,8 @@ Floats and units:
 The proofs are about the calls on one series. They don't cover a caller who looks at the data before `ask`, or who spends from a copy or an older save.
 
 ## What's checked at run time
-- Each time that a series is read, its accounts have to add up, no test can be both pending and a discovery, and each pending threshold has to be just what its stake pays for, up to the cap. Otherwise it's refused. A save has no checksum or signature, so this can't notice an old copy, or an edit that keeps those rules, such as one to `warn_at` or to which tests were discoveries.
+- Each time that a series is read, its accounts have to add up, no test can be both pending and a discovery, and each pending threshold has to be just what its stake pays for, up to the cap. Otherwise it's refused.
+- A save has no checksum or signature, so those checks can't notice an old copy, or an edit or damage that keeps the rules. That can change the number of tests, which ones were discoveries, `warn_at`, `alpha` before the first discovery, or `lambda` while no test is pending. A verdict could then be revised, or the share of false alarms pass the one that you chose.
 - `ask` panics if a series has already had 2⁵⁶ tests.
 
 ## What's only tested
