@@ -1,6 +1,8 @@
 // A damaged save has to be refused, unless it still reads as the series that was saved.
+import bytes
 import fdr { Series }
 import json
+import random
 
 fn after(take series: Series, p_values: [F64]) -> Series {
   for p_value in p_values { _ = series.report(series.ask().test, p_value) }
@@ -39,4 +41,104 @@ test "a save still reads with its keys in another order, and spaces between them
   tree.sort()
   expect tree.json() != saved
   expect json.decode<Series>(json.pretty(tree.json())).threshold(3) == 0.006183098080489
+}
+
+type Format = json | bytes
+
+fn Format.write(self, series: Series) -> List<u8> {
+  match self {
+    :json => json.encode(series).into_bytes()
+    :bytes => bytes.encode(series)
+  }
+}
+
+fn Format.read(self, saved: [u8]) -> Series? {
+  match self {
+    :json => json.try_decode<Series>(try saved.utf8())
+    :bytes => bytes.try_decode<Series>(saved)
+  }
+}
+
+fn expect_harmless(format: Format, damaged: [u8], series: Series) {
+  if format.read(damaged) is some(restored) { expect restored == series }
+}
+
+fn expect_every_bit_harmless(format: Format, series: Series) {
+  var saved = format.write(series)
+  expect format.read(saved) is some(restored) and restored == series
+  for at in 0..saved.size {
+    for bit in 0..8 {
+      saved[at] ^= 1 << bit
+      expect_harmless(format, saved, series)
+      saved[at] ^= 1 << bit
+    }
+  }
+}
+
+test "with any one bit flipped, a save is refused or reads as the same series" {
+  series = each(three_quiet_tests(), third_test_pending(), after(Series.saffron(), [0.001, 0.9]))
+  expect_every_bit_harmless(each(Format.all), series)
+}
+
+// Each of these tests is asked for, and then reported with that p-value or left pending.
+table Trial | p_value: F64? {
+  discovery | 0.0
+  candidate | 0.2
+  noise     | 1.0
+  pending   | none
+}
+
+type Percent = Int where 1 <= it <= 99
+type Trials = List<Trial> where it.size <= 12
+data History { alpha: Percent, lambda: Percent?, warn_at: Percent, trials: Trials }
+
+fn History.series(self) -> Series {
+  alpha = F64(@alpha) / 100.0
+  warn_at = F64(@warn_at) / 100.0
+  var series = match @lambda {
+    some(lambda) => Series.saffron(alpha, warn_at: warn_at, lambda: F64(lambda) / 100.0)
+    none => Series.lord(alpha, warn_at: warn_at)
+  }
+
+  for trial in @trials {
+    number = series.ask().test
+    if trial.p_value is some(p_value) { _ = series.report(number, p_value) }
+  }
+
+  series
+}
+
+type Damage = flip | digit | overwrite | cut | repeat
+
+fn Damage.apply(self, edit saved: List<u8>, edit rng: random.Rng) {
+  if saved.is_empty() { return }
+  at = rng.below(saved.size)
+  end = min(at + 1 + rng.below(40), saved.size)
+  match self {
+    :flip => saved[at] ^= 1 << rng.below(8)
+    :digit => saved[at] = '0' + u8(rng.below(10))
+    :overwrite => for place in at..end { saved[place] = u8(rng.below(256)) }
+    :cut => saved.remove_range(at, end)
+    :repeat => saved = concat([saved[..end], saved[at..]])
+  }
+}
+
+test "whatever the series and the damage, a save is refused or reads as the same series" (
+  history: History,
+  format: Format,
+  seed: u64,
+) {
+  series = history.series()
+  saved = format.write(series)
+  expect format.read(saved) is some(restored) and restored == series
+
+  var rng = random.new(seed)
+  for _ in 0..200 {
+    var damaged = copy saved
+    for _ in 0..=rng.below(3) {
+      Damage.all[rng.below(Damage.all.size)].apply(edit damaged, edit rng)
+    }
+
+    expect_harmless(format, damaged, series)
+  }
 }
