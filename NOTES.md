@@ -3,7 +3,6 @@
 ## Open questions
 - **Which spending sequence?** LORD and SAFFRON work with any falling sequence that adds up to 1, and the spec names none. The ones in the papers need every past discovery to be revisited for each test, which doesn't suit a series with no end. This package uses one that takes constant time, so its thresholds differ from the defaults of other tools.
 - **What is "nearly exhausted"?** Here it's an allowance at or below `warn_at`. That's an amount, which the user can choose, and is 5% of the starting allowance by default. It counts allowance that's held for tests far in the future, so the more a series has discovered, the later it warns. With LORD's defaults, a new series warns after 326 quiet tests, at a threshold of 2e-6. After 110 discoveries it takes 16 million, and the threshold is 4e-11. The alternative is to warn when the next threshold is low.
-- **Should a save have a checksum?** The spec doesn't mention saving, and a save has none. One flipped bit can raise `alpha` from 0.05 to 0.19 before the first discovery. Another can lower the count of tests, so that decided tests' numbers are given out again and get new verdicts. Both saves still read. A checksum would catch that, but would change the saved format.
 - **Should a capped test keep its change?** Now it loses its whole stake, so that later thresholds stay as the papers' formulas give them. Under LORD's defaults, after 20 discoveries are reported together, the next test pays 0.28 for a threshold of 0.05. Leaving the rest in the allowance would keep the papers' bound and raise later thresholds, but depart from their formulas.
 - **Should copying a series be an error?** Now it's an ordinary value, so a caller who passes it by `take` and uses it again gets only a compiler warning. Both copies then spend the same allowance, and can give one test number two verdicts. A `unique type` would stop that, but would break callers who copy a series to try something out.
 
@@ -16,6 +15,7 @@
 6. I'm warned whenever the allowance is at or below `warn_at`.
 7. The threshold that I'm given is the one that was paid for, and the highest that its stake pays for, up to the cap.
 8. No threshold passes the cap, which is `alpha` under LORD and `lambda` under SAFFRON, even in a series that was read from a save.
+9. Damage to one bit of a save never changes a verdict, a threshold, a setting or the allowance, unless an earlier version wrote that save without a checksum.
 
 ## Other rules
 - LORD's cap isn't in the published formula, which passes `alpha` only after more than one discovery is reported between one test and the next. A large batch can take it past 1. SAFFRON's cap is as published.

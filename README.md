@@ -67,6 +67,10 @@ fn main() {
 }
 ```
 
+Each save carries a checksum of everything in the series, so a damaged one fails to read. JSON whose spacing or order of keys has changed still reads. The checksum doesn't stop deliberate forgery, since anyone can work it out again, and it can't tell that a save is an older copy.
+
+Saves from earlier versions still read. They have no checksum, and are protected once they're saved again. Earlier versions can't read the new saves.
+
 ## The statistics
 The rules are LORD++ (Ramdas and others, 2017) and SAFFRON (Ramdas and others, 2018), with pending tests treated as in Zrnic, Ramdas and Jordan (2021). Those papers bound the false discovery rate when the p-values of noise are valid and independent, and the timing of tests and reports doesn't depend on them. Tests on overlapping data aren't independent.
 
@@ -98,7 +102,8 @@ The proofs are about the calls on one series. They don't cover a caller who look
 
 ## What's checked at run time
 - Each time that a series is read, its accounts have to add up, no test can be both pending and a discovery, and each pending threshold has to be just what its stake pays for, up to the cap. Otherwise it's refused.
-- A save has no checksum or signature, so those checks can't notice an old copy, or an edit or damage that keeps the rules. That can change the number of tests, which ones were discoveries, `warn_at`, `alpha` before the first discovery, or `lambda` while no test is pending. A verdict could then be revised, or the share of false alarms pass the one that you chose.
+- A save is also refused if its checksum, a CRC-64, is missing or doesn't match.
+- A save from an earlier version has no checksum, so damage that keeps the rules goes unnoticed, as it would in a forgery. That can change the number of tests, which ones were discoveries, `warn_at`, `alpha` before the first discovery, or `lambda` while no test is pending. A verdict could then be revised, or the share of false alarms pass the one that you chose.
 - `ask` panics if a series has already had 2⁵⁶ tests.
 
 ## What's only tested
@@ -107,3 +112,4 @@ The proofs are about the calls on one series. They don't cover a caller who look
 - Settings round to the nearest unit, and `alpha` and `lambda` have the defaults above.
 - A refusal of a setting, an unknown test or a bad p-value gives the right reason.
 - A saved series reads back and carries on the same, even if the first version of this package saved it.
+- With any one bit flipped, or with wider random damage, a save is refused or reads as exactly the series that was saved.

@@ -3,9 +3,12 @@
 
 pub module
 
+part saving
+
 must only panic explicitly
 
 import bytes { Bytes }
+import crc
 import json { Json }
 import ./plan { Plan }
 import ./purse { Purse }
@@ -93,10 +96,6 @@ pub type Series {
       }
     }
   }
-
-// A series has to outlast its process, since starting again would grant a second allowance. A
-// reader checks the claims above, and refuses a series whose thresholds or accounts break them.
-pub Series is Json, Bytes { is_saved = true }
 
 // The papers' estimate of the number of false alarms. It's the price of every threshold that has
 // been given out and not refunded, so a pending test counts in full.

@@ -14,7 +14,7 @@ import ./units { Amount, most }
 // The slowest pot lasts for hundreds of millions of tests.
 const pot_count = 16
 
-pub type Purse { pots: [Amount; pot_count] }
+pub type Purse { pub readonly pots: [Amount; pot_count] }
   claim @pots.sum() <= most
 
 pub Purse is Json, Bytes

@@ -43,7 +43,13 @@ test "a save still reads with its keys in another order, and spaces between them
   expect json.decode<Series>(json.pretty(tree.json())).threshold(3) == 0.006183098080489
 }
 
-type Format = json | bytes
+test "a save that has lost its checksum doesn't pass for one from an earlier version" {
+  var tree = json.parse(json.encode(three_quiet_tests())).tree()
+  expect tree.remove("checksum") is not none
+  expect json.decode<Series>(tree.json()) fails json.Error { .. }
+}
+
+pub type Format = json | bytes
 
 fn Format.write(self, series: Series) -> List<u8> {
   match self {
@@ -63,7 +69,7 @@ fn expect_harmless(format: Format, damaged: [u8], series: Series) {
   if format.read(damaged) is some(restored) { expect restored == series }
 }
 
-fn expect_every_bit_harmless(format: Format, series: Series) {
+pub fn expect_every_bit_harmless(format: Format, series: Series) {
   var saved = format.write(series)
   expect format.read(saved) is some(restored) and restored == series
   for at in 0..saved.size {

@@ -1,7 +1,9 @@
-import bytes
+import bytes { Bytes }
 import codec
 import fdr { Series }
-import json
+import json { Json }
+import ./damage { Format }
+import ./forging { Form }
 
 // Test 1 is a discovery, test 2 found nothing and test 3 is pending.
 fn busy_series() -> Series {
@@ -27,9 +29,9 @@ const lord_hex: Str = embed "golden/lord.hex"
 const saffron_json: Str = embed "golden/saffron.json"
 const saffron_hex: Str = embed "golden/saffron.hex"
 
-fn from_hex(hex: Str) -> Series {
-  bytes.try_decode<Series>(codec.from_hex(hex.trim()) else panic("not hex")) else panic("refused")
-}
+fn unhex(hex: Str) -> List<u8> { codec.from_hex(hex.trim()) else panic("not hex") }
+
+fn from_hex(hex: Str) -> Series { bytes.try_decode<Series>(unhex(hex)) else panic("refused") }
 
 test "a series that the first version saved carries on" {
   (as_json, as_hex, pending, allowance, next) = each(
@@ -42,6 +44,29 @@ test "a series that the first version saved carries on" {
   expect series.threshold(3) == pending and series.allowance() == allowance
   ticket = series.ask()
   expect ticket.test == 4 and ticket.threshold == next
+}
+
+test "a series that the first version saved is protected once it's saved again" {
+  series = each(
+    json.decode<Series>(lord_json),
+    json.decode<Series>(saffron_json),
+    from_hex(lord_hex),
+    from_hex(saffron_hex),
+  )
+
+  damage.expect_every_bit_harmless(each(Format.all), series)
+}
+
+data Monitor is Json, Bytes { name: Text, series: Series }
+
+test "a series inside a caller's own type reads from an earlier save, and is then protected" {
+  monitor = json.decode<Monitor>("\{\"name\":\"disk\",\"series\":{saffron_json}}")
+  expect monitor.series == busy_series()
+  expect bytes.try_decode<Monitor>(bytes.encode(monitor)) == monitor
+
+  saved = json.encode(monitor)
+  expect json.decode_strict<Monitor>(saved) == monitor
+  expect json.try_decode<Monitor>(saved.replace(`"test_count":3`, `"test_count":7`)) is none
 }
 
 // `finish` reports the oldest pending test, with a p-value in 255ths.
@@ -66,6 +91,12 @@ test "a restart changes no later answer" (uses_lord: Bool, steps: List<Step>) {
   }
 }
 
+// Without this, the two tests below could pass just because their forgeries are badly made.
+test "a forged save reads if it keeps the rules" {
+  forged = json.encode(busy_series()).replace(`"test_count":3`, `"test_count":4`)
+  expect each(Form.all).read_forged(forged) is some(series) and series.test_count == 4
+}
+
 test "a saved series whose accounts don't add up is refused" {
   saved = json.encode(busy_series())
   (good, bad) = each(
@@ -85,7 +116,7 @@ test "a saved series whose accounts don't add up is refused" {
   )
 
   expect saved.count(good) == 1
-  expect json.try_decode<Series>(saved.replace(good, bad)) is none
+  expect each(Form.all).read_forged(saved.replace(good, bad)) is none
 }
 
 // After a burst of discoveries a stake pays for far more than the cap, so the accounts still add up
@@ -102,18 +133,21 @@ test "a saved series whose pending threshold is past the cap is refused" {
   _ = series.ask()
 
   saved = json.encode(series)
+  form = each(Form.all)
   expect json.decode<Series>(saved).threshold(1001) == series.threshold(1001)
+  expect form.read_forged(saved) == series
   expect saved.count("\"threshold\":{cap},") == 1
 
   raised = each(cap + 1, 1_000_000_000_000_000)
   forged = saved.replace("\"threshold\":{cap},", "\"threshold\":{raised},")
-  expect json.try_decode<Series>(forged) is none
+  expect form.read_forged(forged) is none
 }
 
-// A save has no checksum, so damage can still change a test's number.
+// An earlier save has no checksum, so damage can still change a test's number.
 test "damaged bytes never change a pending threshold or the allowance" {
   series = busy_series()
-  var saved = bytes.encode(series)
+  var saved = each(bytes.encode(series), unhex(saffron_hex))
+  expect bytes.try_decode<Series>(saved) == series
   for at in 0..saved.size {
     expect bytes.try_decode<Series>(saved[..at]) is none
     for bit in 0..8 {

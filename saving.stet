@@ -1,0 +1,109 @@
+// Saves a series with a checksum, and reads the saves that earlier versions wrote without one.
+part of fdr
+
+// A series has to outlast its process, since starting again would grant a second allowance.
+pub Series is Json, Bytes { is_saved = true }
+
+// A save has `settings` and a `checksum`. One from an earlier version has just `plan` in their
+// place. The settings changed their name so that a damaged save can't lose its checksum and pass
+// for an earlier one. A format's `version` wouldn't do, since it isn't written when a series is
+// inside a caller's type that doesn't say `is_saved`.
+type Save {
+  plan: Plan?,
+  settings: Plan?,
+  purse: Purse,
+  test_count: Size,
+  pending: Map<Int, Pending>,
+  discoveries: Set<Int>,
+  spent: Amount,
+  forfeited: Amount,
+  checksum: Text?,
+}
+  // A reader tests these, which are proved to be enough for the claims on Series.
+  claim every test, _ in @pending { 1 <= test <= @test_count and not @discoveries.has(test) }
+  claim every test in @discoveries { 1 <= test <= @test_count }
+  claim if (@settings else @plan) is some(chosen) {
+    every _, entry in @pending { entry.threshold == chosen.threshold_for(entry.stake.total()) }
+  }
+
+  claim if (@settings else @plan) is some(chosen) {
+    @purse.total() + @pending.values().sum(entry => entry.stake.total()) + @spent + @forfeited
+      == chosen.earned(@discoveries.size)
+  }
+
+pub Save is Json, Bytes
+
+pub Series is StandIn {
+  rejection = "is damaged: its settings or its checksum are missing, or the checksum doesn't match"
+
+  fn stand_in(self) -> Save {
+    Save {
+      plan: none,
+      settings: @plan,
+      purse: @purse,
+      test_count: @test_count,
+      pending: @pending,
+      discoveries: @discoveries,
+      spent: @spent,
+      forfeited: @forfeited,
+      checksum: @checksum(),
+    }
+  }
+
+  fn from_stand_in(take save: Save) -> Series? {
+    series = Series {
+      plan: try (save.settings else save.plan),
+      purse: save.purse,
+      test_count: save.test_count,
+      pending: take save.pending,
+      discoveries: take save.discoveries,
+      spent: save.spent,
+      forfeited: save.forfeited,
+    }
+
+    is_earlier = save.settings is none and save.checksum is none
+    if is_earlier or save.checksum == series.checksum() { series } else { none }
+  }
+}
+
+// A save has everything in its series, and the checksum never refuses one that's undamaged.
+pub proof fn reads_back(series: Series) {
+  claim identical(Series.from_stand_in(series.stand_in()), some(series))
+}
+
+// The CRC-64 of every number in the series, in hex. It's of the numbers and not of their encoding,
+// which a database or a later Stet may change. Saves depend on this exact layout.
+fn Series.checksum(self) -> Text {
+  // These patterns name every field, so that a new one can't be left out by mistake.
+  Series { plan: chosen, purse: funds, test_count, pending, discoveries, spent, forfeited } = self
+  Plan { rule, alpha, starting_allowance, warn_at } = chosen
+
+  var numbers = List<u8>()
+  lambda = match rule {
+    :lord => 0
+    :saffron(cutoff) => cutoff
+  }
+
+  for setting in [lambda, alpha, starting_allowance, warn_at] { put_number(edit numbers, setting) }
+  for pot in funds.pots { put_number(edit numbers, pot) }
+  put_number(edit numbers, test_count)
+
+  put_number(edit numbers, pending.size)
+  for test, entry in pending {
+    Pending { threshold, stake } = entry
+    put_number(edit numbers, test)
+    put_number(edit numbers, threshold)
+    for pot in stake.pots { put_number(edit numbers, pot) }
+  }
+
+  put_number(edit numbers, discoveries.size)
+  for test in discoveries { put_number(edit numbers, test) }
+  put_number(edit numbers, spent)
+  put_number(edit numbers, forfeited)
+  crc.crc64(0, numbers).hex(16)
+}
+
+fn put_number(edit out: List<u8>, number: i128) {
+  out.put_le64(u64.wrap(number))
+  out.put_le64(u64.wrap(number >> 64))
+}

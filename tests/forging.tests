@@ -1,0 +1,63 @@
+// Writes saves that the package never would. Their checksums are right, so that only the reader's
+// other checks can refuse them.
+import bytes { Bytes }
+import crc
+import fdr { Series }
+import json { Json }
+
+// The saved layout, with none of its rules.
+type Rule = lord | saffron(Int)
+data Settings { rule: Rule, alpha: Int, starting_allowance: Int, warn_at: Int }
+data Purse { pots: [i128; 16] }
+data Pending { threshold: Int, stake: Purse }
+
+data Raw is Json, Bytes {
+  plan: Settings?,
+  settings: Settings?,
+  purse: Purse,
+  test_count: Int,
+  pending: Map<Int, Pending>,
+  discoveries: List<Box<Int>>,  // In bytes, a Set is written like this, and a List<Int> is packed.
+  spent: i128,
+  forfeited: i128,
+  checksum: Text?,
+}
+
+fn checksum_of(raw: Raw, settings: Settings) -> Text {
+  var numbers: List<i128> = [if settings.rule is :saffron(lambda) { lambda } else { 0 }]
+  numbers.append([settings.alpha, settings.starting_allowance, settings.warn_at])
+  numbers.extend(raw.purse.pots)
+  numbers.append([raw.test_count, raw.pending.size])
+  for number, entry in raw.pending {
+    numbers.append([number, entry.threshold])
+    numbers.extend(entry.stake.pots)
+  }
+
+  numbers.push(raw.discoveries.size)
+  for number in raw.discoveries { numbers.push(number.value) }
+  numbers.append([raw.spent, raw.forfeited])
+
+  var sum: u64 = 0
+  for number in numbers {
+    for shift in 0..128 by 8 { sum = crc.crc64(sum, [u8.wrap(number >> shift)]) }
+  }
+
+  sum.hex(16)
+}
+
+pub type Form = new_json | new_bytes | earlier_json | earlier_bytes
+
+// Takes a new save's JSON that has been edited, rewrites it in this form, and reads that.
+pub fn Form.read_forged(self, edited: Str) -> Series? {
+  var raw = json.decode<Raw>(edited)
+  settings = raw.settings else panic("not a new save")
+  raw = match self {
+    :new_json | :new_bytes => Raw { ..raw, checksum: checksum_of(raw, settings) }
+    :earlier_json | :earlier_bytes => Raw { ..raw, plan: settings, settings: none, checksum: none }
+  }
+
+  match self {
+    :new_json | :earlier_json => json.try_decode<Series>(json.encode(raw))
+    :new_bytes | :earlier_bytes => bytes.try_decode<Series>(bytes.encode(raw))
+  }
+}
