@@ -21,13 +21,14 @@ pub type BadSetting = plan.BadSetting
 pub type Verdict = discovery | no_discovery
 
 // Says that the allowance is nearly exhausted. Testing can go on and stays sound, but only a very
-// strong result will be a discovery.
-pub data Warning { allowance: F64, pending_count: Size }
+// strong result will be a discovery. The next threshold is what `ask` would give now.
+pub data Warning { allowance: F64, pending_count: Size, next_threshold: F64 }
 
 Warning is Shown {
   fn text(self) -> Text {
     pending = @pending_count.with_noun("test", "tests")
     "the allowance is nearly exhausted: {@allowance} is left, with {pending} pending"
+      + ", and the next threshold is {@next_threshold}"
   }
 }
 
@@ -186,6 +187,11 @@ pub fn Series.ask(edit self) -> Ticket {
   claim every test: Int { @verdict(test) == (old self).verdict(test) }
   claim identical(result.warning, @warning())
 
+  // A warning that came just before gave this very threshold.
+  claim if (old self).warning() is some(warned) {
+    identical(warned.next_threshold, result.threshold)
+  }
+
   // It's paid for now, out of the allowance.
   claim @pending.get(result.test) is some(added)
     and identical(result.threshold, units.to_float(added.threshold))
@@ -336,6 +342,9 @@ pub fn Series.allowance(self) -> F64 {
 // The exact allowance, where a probability of 1 is 10^15 units.
 pub fn Series.allowance_units(self) -> Amount { @purse.total() }
 
+// The threshold that `ask` would give now.
+fn Series.next_threshold(self) -> Chance { @plan.threshold_for(@purse.next_share()) }
+
 // Returns a warning for as long as the allowance is at or below warn_at.
 pub fn Series.warning(self) -> Warning? {
   claim (result is not none) == (@allowance_units() <= @plan.warn_at)
@@ -344,5 +353,9 @@ pub fn Series.warning(self) -> Warning? {
   }
 
   if @allowance_units() > @plan.warn_at { return none }
-  Warning { allowance: @allowance(), pending_count: @pending.size }
+  Warning {
+    allowance: @allowance(),
+    pending_count: @pending.size,
+    next_threshold: units.to_float(@next_threshold()),
+  }
 }

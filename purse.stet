@@ -56,8 +56,23 @@ pub spec fn Purse.is_share_of(self, whole: Purse) -> Bool {
   every pot in 0..pot_count { @pots[pot] == share_of(whole.pots[pot], pot) }
 }
 
+// Rounding down would strand the last units in each pot.
+fn Purse.share_from(self, pot: Int) -> Amount {
+  require 0 <= pot < pot_count
+
+  units.divide_up(@pots[pot], 2 << (2 * pot))
+}
+
+// What `draw` would take out.
+pub fn Purse.next_share(self) -> Amount {
+  var total: Amount = 0
+  for pot in 0..pot_count { total += @share_from(pot) }
+  total
+}
+
 // Takes out one test's share.
 pub fn Purse.draw(edit self) -> Purse {
+  claim result.total() == (old self).next_share()
   claim @total() + result.total() == (old self).total()
   claim result.is_share_of(old self)
   claim every pot in 0..pot_count { @pots[pot] == (old @pots)[pot] - result.pots[pot] }
@@ -79,8 +94,7 @@ pub fn Purse.draw(edit self) -> Purse {
         and @pots[done] == (old @pots)[done] - drawn.pots[done]
     }
 
-    // Rounding down would strand the last units in each pot.
-    share = units.divide_up(@pots[pot], 2 << (2 * pot))
+    share = @share_from(pot)
     @pots[pot] -= share
     drawn.pots[pot] = share
   }

@@ -134,6 +134,7 @@ test "the warning starts at warn_at, and says how much is left and how many test
   expect series.ask().warning is some(warning)
     and "{warning}"
       == "the allowance is nearly exhausted: 0.017857142857136 is left, with 1 test pending"
+        + ", and the next threshold is 0.001958525345626"
 }
 
 test "an exhausted allowance stays at zero, and gives thresholds of zero" {
