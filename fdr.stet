@@ -10,7 +10,7 @@ must only panic explicitly
 import bytes { Bytes }
 import crc
 import json { Json }
-import ./plan { Plan }
+import ./plan { Level, Plan, Rule }
 import ./purse { Purse }
 import ./units { Chance }
 
@@ -20,8 +20,9 @@ pub type BadSetting = plan.BadSetting
 
 pub type Verdict = discovery | no_discovery
 
-// Says that the allowance is nearly exhausted. Testing can go on and stays sound, but only a very
-// strong result will be a discovery. The next threshold is what `ask` would give now.
+// Says that the allowance is nearly exhausted, or that the next test can use very little of it.
+// Testing can go on and stays sound, but only a very strong result will be a discovery. The next
+// threshold is what `ask` would give now.
 pub data Warning { allowance: F64, pending_count: Size, next_threshold: F64 }
 
 Warning is Shown {
@@ -116,20 +117,22 @@ pub proof fn risk_is_earned(series: Series) {
 //
 // alpha is the share of discoveries that may be false alarms. The starting allowance is half of
 // alpha unless it's given. The series warns while its allowance is at or below warn_at, which is a
-// twentieth of the starting allowance unless it's given.
+// twentieth of the starting allowance unless it's given. It also warns while its next threshold is
+// at or below warn_threshold, which is alpha / 50,000 unless it's given.
 pub fn Series.lord(
   alpha: F64 = 0.05,
   starting_allowance: F64? = none,
   warn_at: F64? = none,
+  warn_threshold: F64? = none,
 ) -> Series fails BadSetting {
-  claim succeeds == plan.are_valid(alpha, starting_allowance, warn_at)
+  claim succeeds == plan.are_valid(alpha, starting_allowance, warn_at, warn_threshold)
   claim if succeeds {
     result.is_new()
       and result.plan.rule is :lord
-      and result.plan.has_settings(alpha, starting_allowance, warn_at)
+      and result.plan.has_settings(alpha, starting_allowance, warn_at, warn_threshold)
   }
 
-  start(Plan.new(:lord, alpha, starting_allowance, warn_at))
+  start(Plan.new(:lord, alpha, starting_allowance, warn_at, warn_threshold))
 }
 
 // Starts a series under SAFFRON, where a test pays 1 / (1 - lambda) times its threshold, and gets
@@ -139,19 +142,20 @@ pub fn Series.saffron(
   starting_allowance: F64? = none,
   warn_at: F64? = none,
   lambda: F64 = 0.5,
+  warn_threshold: F64? = none,
 ) -> Series fails BadSetting {
   claim succeeds
-    == (plan.are_valid(alpha, starting_allowance, warn_at)
+    == (plan.are_valid(alpha, starting_allowance, warn_at, warn_threshold)
       and 0 < (units.from_float(lambda) else 0) < units.one)
   claim if succeeds {
     result.is_new()
       and result.plan.rule is :saffron(kept)
       and units.is_near(kept, lambda)
-      and result.plan.has_settings(alpha, starting_allowance, warn_at)
+      and result.plan.has_settings(alpha, starting_allowance, warn_at, warn_threshold)
   }
 
   cutoff = plan.to_level(lambda) else fail :lambda
-  start(Plan.new(:saffron(cutoff), alpha, starting_allowance, warn_at))
+  start(Plan.new(:saffron(cutoff), alpha, starting_allowance, warn_at, warn_threshold))
 }
 
 // A new series has run no test and taken no risk, and has just its starting allowance.
@@ -187,7 +191,11 @@ pub fn Series.ask(edit self) -> Ticket {
   claim every test: Int { @verdict(test) == (old self).verdict(test) }
   claim identical(result.warning, @warning())
 
-  // A warning that came just before gave this very threshold.
+  // Just before, there was a warning exactly if the allowance or this threshold was low, and it
+  // gave this very threshold.
+  claim ((old self).warning() is not none)
+    == ((old self).allowance_units() <= @plan.warn_at
+      or result.threshold <= units.to_float(@plan.warn_threshold))
   claim if (old self).warning() is some(warned) {
     identical(warned.next_threshold, result.threshold)
   }
@@ -220,6 +228,7 @@ pub fn Series.ask(edit self) -> Ticket {
   proof units.floats_lose_nothing(0, threshold)
   proof units.floats_lose_nothing(threshold, 0)
   proof units.floats_lose_nothing(threshold, @plan.highest_threshold())
+  proof units.floats_lose_nothing(threshold, @plan.warn_threshold)
   @test_count += 1
   @pending[@test_count] = Pending { threshold, stake }
   Ticket { test: @test_count, threshold: units.to_float(threshold), warning: @warning() }
@@ -345,17 +354,22 @@ pub fn Series.allowance_units(self) -> Amount { @purse.total() }
 // The threshold that `ask` would give now.
 fn Series.next_threshold(self) -> Chance { @plan.threshold_for(@purse.next_share()) }
 
-// Returns a warning for as long as the allowance is at or below warn_at.
+// Returns a warning for as long as the allowance is at or below warn_at, or the next threshold is
+// at or below warn_threshold.
 pub fn Series.warning(self) -> Warning? {
-  claim (result is not none) == (@allowance_units() <= @plan.warn_at)
+  claim (result is not none)
+    == (@allowance_units() <= @plan.warn_at or @next_threshold() <= @plan.warn_threshold)
   claim if result is some(given) {
-    identical(given.allowance, @allowance()) and given.pending_count == @pending.size
+    identical(given.allowance, @allowance())
+      and given.pending_count == @pending.size
+      and identical(given.next_threshold, units.to_float(@next_threshold()))
   }
 
-  if @allowance_units() > @plan.warn_at { return none }
+  next = @next_threshold()
+  if @allowance_units() > @plan.warn_at and next > @plan.warn_threshold { return none }
   Warning {
     allowance: @allowance(),
     pending_count: @pending.size,
-    next_threshold: units.to_float(@next_threshold()),
+    next_threshold: units.to_float(next),
   }
 }

@@ -6,10 +6,15 @@ pub type Level = Chance where 0 < it < one
 
 pub type Rule = lord | saffron(lambda: Level)
 
-pub data Plan { rule: Rule, alpha: Level, starting_allowance: Level, warn_at: Chance }
-  where starting_allowance <= alpha
+pub data Plan {
+  rule: Rule,
+  alpha: Level,
+  starting_allowance: Level,
+  warn_at: Chance,
+  warn_threshold: Chance,
+} where starting_allowance <= alpha
 
-pub type BadSetting = alpha | lambda | starting_allowance | warn_at
+pub type BadSetting = alpha | lambda | starting_allowance | warn_at | warn_threshold
 
 pub BadSetting is Shown {
   fn text(self) -> Text {
@@ -18,22 +23,34 @@ pub BadSetting is Shown {
       :lambda => "lambda must be above 0 and below 1, to 15 decimal places"
       :starting_allowance => "starting_allowance must be above 0, and no more than alpha"
       :warn_at => "warn_at must be from 0 to 1"
+      :warn_threshold => "warn_threshold must be from 0 to 1"
     }
   }
 }
 
 // Whether the settings are in range, once they're rounded to units.
-pub spec fn are_valid(alpha: F64, starting_allowance: F64?, warn_at: F64?) -> Bool {
+pub spec fn are_valid(
+  alpha: F64,
+  starting_allowance: F64?,
+  warn_at: F64?,
+  warn_threshold: F64?,
+) -> Bool {
   target = units.from_float(alpha) else return false
   if starting_allowance is some(given) {
     if not (units.from_float(given) is some(start) and 0 < start <= target) { return false }
   }
 
-  0 < target < one and 0.0 <= (warn_at else 0.0) <= 1.0
+  0 < target < one and 0.0 <= (warn_at else 0.0) <= 1.0 and 0.0 <= (warn_threshold else 0.0) <= 1.0
 }
 
 // Whether the plan has the settings that the user gave, and the defaults for the rest.
-pub spec fn Plan.has_settings(self, alpha: F64, starting_allowance: F64?, warn_at: F64?) -> Bool {
+pub spec fn Plan.has_settings(
+  self,
+  alpha: F64,
+  starting_allowance: F64?,
+  warn_at: F64?,
+  warn_threshold: F64?,
+) -> Bool {
   has_start = match starting_allowance {
     some(given) => units.is_near(@starting_allowance, given)
     none => @alpha <= 2 * @starting_allowance <= @alpha + 1
@@ -44,14 +61,24 @@ pub spec fn Plan.has_settings(self, alpha: F64, starting_allowance: F64?, warn_a
     none => 20 * @warn_at <= @starting_allowance < 20 * (@warn_at + 1)
   }
 
-  units.is_near(@alpha, alpha) and has_start and has_warning
+  has_warn_threshold = match warn_threshold {
+    some(given) => units.is_near(@warn_threshold, given)
+    none => 50_000 * @warn_threshold <= @alpha < 50_000 * (@warn_threshold + 1)
+  }
+
+  units.is_near(@alpha, alpha) and has_start and has_warning and has_warn_threshold
 }
 
-pub fn Plan.new(rule: Rule, alpha: F64, starting_allowance: F64?, warn_at: F64?) -> Plan
-    fails BadSetting {
-  claim succeeds == are_valid(alpha, starting_allowance, warn_at)
+pub fn Plan.new(
+  rule: Rule,
+  alpha: F64,
+  starting_allowance: F64?,
+  warn_at: F64?,
+  warn_threshold: F64?,
+) -> Plan fails BadSetting {
+  claim succeeds == are_valid(alpha, starting_allowance, warn_at, warn_threshold)
   claim if succeeds {
-    result.rule == rule and result.has_settings(alpha, starting_allowance, warn_at)
+    result.rule == rule and result.has_settings(alpha, starting_allowance, warn_at, warn_threshold)
   }
 
   target = to_level(alpha) else fail :alpha
@@ -63,8 +90,16 @@ pub fn Plan.new(rule: Rule, alpha: F64, starting_allowance: F64?, warn_at: F64?)
 
   if start > target { fail :starting_allowance }
   low = if warn_at is some(given) { units.from_float(given) else fail :warn_at } else { start / 20 }
-  Plan { rule, alpha: target, starting_allowance: start, warn_at: low }
+  tiny = if warn_threshold is some(given) {
+    units.from_float(given) else fail :warn_threshold
+  } else {
+    default_warn_threshold(target)
+  }
+
+  Plan { rule, alpha: target, starting_allowance: start, warn_at: low, warn_threshold: tiny }
 }
+
+pub fn default_warn_threshold(alpha: Level) -> Chance { alpha / 50_000 }
 
 pub fn to_level(setting: F64) -> Level? {
   claim if 1e-15 <= setting <= 0.999999999999999 { result is not none }

@@ -9,7 +9,7 @@ pub Series is Json, Bytes { is_saved = true }
 // for an earlier one. A format's `version` wouldn't do, since it isn't written when a series is
 // inside a caller's type that doesn't say `is_saved`.
 type Save {
-  plan: Plan?,
+  plan: EarlierPlan?,
   settings: Plan?,
   purse: Purse,
   test_count: Size,
@@ -22,16 +22,31 @@ type Save {
   // A reader tests these, which are proved to be enough for the claims on Series.
   claim every test, _ in @pending { 1 <= test <= @test_count and not @discoveries.has(test) }
   claim every test in @discoveries { 1 <= test <= @test_count }
-  claim if (@settings else @plan) is some(chosen) {
+  claim if plan_of(@settings, @plan) is some(chosen) {
     every _, entry in @pending { entry.threshold == chosen.threshold_for(entry.stake.total()) }
   }
 
-  claim if (@settings else @plan) is some(chosen) {
+  claim if plan_of(@settings, @plan) is some(chosen) {
     @purse.total() + @pending.values().sum(entry => entry.stake.total()) + @spent + @forfeited
       == chosen.earned(@discoveries.size)
   }
 
 pub Save is Json, Bytes
+
+data EarlierPlan { rule: Rule, alpha: Level, starting_allowance: Level, warn_at: Chance }
+  where starting_allowance <= alpha
+
+fn plan_of(settings: Plan?, earlier: EarlierPlan?) -> Plan? {
+  if settings is not none { return settings }
+  EarlierPlan { rule, alpha, starting_allowance, warn_at } = try earlier
+  Plan {
+    rule,
+    alpha,
+    starting_allowance,
+    warn_at,
+    warn_threshold: plan.default_warn_threshold(alpha),
+  }
+}
 
 pub Series is StandIn {
   rejection = "is damaged: its settings or its checksum are missing, or the checksum doesn't match"
@@ -52,7 +67,7 @@ pub Series is StandIn {
 
   fn from_stand_in(take save: Save) -> Series? {
     series = Series {
-      plan: try (save.settings else save.plan),
+      plan: try plan_of(save.settings, save.plan),
       purse: save.purse,
       test_count: save.test_count,
       pending: take save.pending,
@@ -76,7 +91,7 @@ pub proof fn reads_back(series: Series) {
 fn Series.checksum(self) -> Text {
   // These patterns name every field, so that a new one can't be left out by mistake.
   Series { plan: chosen, purse: funds, test_count, pending, discoveries, spent, forfeited } = self
-  Plan { rule, alpha, starting_allowance, warn_at } = chosen
+  Plan { rule, alpha, starting_allowance, warn_at, warn_threshold } = chosen
 
   var numbers = List<u8>()
   lambda = match rule {
@@ -84,7 +99,10 @@ fn Series.checksum(self) -> Text {
     :saffron(cutoff) => cutoff
   }
 
-  for setting in [lambda, alpha, starting_allowance, warn_at] { put_number(edit numbers, setting) }
+  for setting in [lambda, alpha, starting_allowance, warn_at, warn_threshold] {
+    put_number(edit numbers, setting)
+  }
+
   for pot in funds.pots { put_number(edit numbers, pot) }
   put_number(edit numbers, test_count)
 

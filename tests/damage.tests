@@ -96,14 +96,22 @@ table Trial | p_value: F64? {
 
 type Percent = Int where 1 <= it <= 99
 type Trials = List<Trial> where it.size <= 12
-data History { alpha: Percent, lambda: Percent?, warn_at: Percent, trials: Trials }
+
+data History {
+  alpha: Percent,
+  lambda: Percent?,
+  warn_at: Percent,
+  warn_threshold: Percent?,
+  trials: Trials,
+}
 
 fn History.series(self) -> Series {
   alpha = F64(@alpha) / 100.0
   warn_at = F64(@warn_at) / 100.0
+  warn_threshold = @warn_threshold.map(percent => F64(percent) / 100.0)
   var series = match @lambda {
-    some(lambda) => Series.saffron(alpha, warn_at: warn_at, lambda: F64(lambda) / 100.0)
-    none => Series.lord(alpha, warn_at: warn_at)
+    some(lambda) => Series.saffron(alpha, none, warn_at, F64(lambda) / 100.0, warn_threshold)
+    none => Series.lord(alpha, none, warn_at, warn_threshold)
   }
 
   for trial in @trials {

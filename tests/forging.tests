@@ -7,12 +7,13 @@ import json { Json }
 
 // The saved layout, with none of its rules.
 type Rule = lord | saffron(Int)
-data Settings { rule: Rule, alpha: Int, starting_allowance: Int, warn_at: Int }
+data Settings { rule: Rule, alpha: Int, starting_allowance: Int, warn_at: Int, warn_threshold: Int }
+data Plan { rule: Rule, alpha: Int, starting_allowance: Int, warn_at: Int }
 data Purse { pots: [i128; 16] }
 data Pending { threshold: Int, stake: Purse }
 
 data Raw is Json, Bytes {
-  plan: Settings?,
+  plan: Plan?,
   settings: Settings?,
   purse: Purse,
   test_count: Int,
@@ -25,7 +26,12 @@ data Raw is Json, Bytes {
 
 fn checksum_of(raw: Raw, settings: Settings) -> Text {
   var numbers: List<i128> = [if settings.rule is :saffron(lambda) { lambda } else { 0 }]
-  numbers.append([settings.alpha, settings.starting_allowance, settings.warn_at])
+  numbers.append([
+    settings.alpha,
+    settings.starting_allowance,
+    settings.warn_at,
+    settings.warn_threshold,
+  ])
   numbers.extend(raw.purse.pots)
   numbers.append([raw.test_count, raw.pending.size])
   for number, entry in raw.pending {
@@ -51,9 +57,11 @@ pub type Form = new_json | new_bytes | earlier_json | earlier_bytes
 pub fn Form.read_forged(self, edited: Str) -> Series? {
   var raw = json.decode<Raw>(edited)
   settings = raw.settings else panic("not a new save")
+  Settings { rule, alpha, starting_allowance, warn_at, .. } = settings
+  plan = Plan { rule, alpha, starting_allowance, warn_at }
   raw = match self {
     :new_json | :new_bytes => Raw { ..raw, checksum: checksum_of(raw, settings) }
-    :earlier_json | :earlier_bytes => Raw { ..raw, plan: settings, settings: none, checksum: none }
+    :earlier_json | :earlier_bytes => Raw { ..raw, plan, settings: none, checksum: none }
   }
 
   match self {

@@ -57,6 +57,12 @@ test "a series that the first version saved is protected once it's saved again" 
   damage.expect_every_bit_harmless(each(Format.all), series)
 }
 
+test "a series from an earlier save gets the default warn_threshold for its alpha" {
+  saved = json.encode(Series.lord(alpha: 0.123456789012345, warn_threshold: 0.5))
+  restored = each(Form.earlier_json, Form.earlier_bytes).read_forged(saved)
+  expect restored == Series.lord(alpha: 0.123456789012345, warn_threshold: 0.00000246913578)
+}
+
 data Monitor is Json, Bytes { name: Text, series: Series }
 
 test "a series inside a caller's own type reads from an earlier save, and is then protected" {

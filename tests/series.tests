@@ -117,7 +117,9 @@ test "a long run of nothing brings a warning, and a discovery lifts it" {
   var series = each(Series.lord(), Series.saffron())
   for _ in 0..400 {
     ticket = series.ask()
-    expect (ticket.warning is not none) == (series.allowance() <= 0.025 / 20.0)
+    var ahead = copy series
+    is_low = series.allowance() <= 0.025 / 20.0 or ahead.ask().threshold <= 0.000001
+    expect (ticket.warning is not none) == is_low
     expect (series.report(ticket.test, 0.9).warning is none) == (ticket.warning is none)
   }
 

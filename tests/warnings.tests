@@ -1,15 +1,103 @@
-import fdr { Series }
+import bytes
+import fdr { Series, Ticket }
+import json
+
+// Runs tests that find nothing, until an `ask` warns. That test is reported too.
+fn run_until_warned(edit series: Series) -> Ticket {
+  for _ in 0..20_000 {
+    ticket = series.ask()
+    outcome = series.report(ticket.test, 0.9)
+    expect (outcome.warning is none) == (ticket.warning is none)
+    if ticket.warning is not none { return ticket }
+  }
+
+  panic("no warning came")
+}
+
+test "after many discoveries, a tiny next threshold brings a warning, and a discovery lifts it" {
+  (new, first_warned, next, left) = each(
+    (Series.lord(), 18_661, 0.000000999984715, "0.0365"),
+    (Series.saffron(), 11_567, 0.000000999914111, "0.0465"),
+  )
+
+  var series = copy new
+  for _ in 0..110 { expect series.report(series.ask().test, 0.0).warning is none }
+  ticket = run_until_warned(edit series)
+  expect ticket.test == first_warned
+  expect ticket.warning is some(warning)
+    and warning.next_threshold == next
+    and warning.allowance.to_fixed(4) == left
+
+  expect series.ask().threshold == next
+  expect series.report(first_warned + 1, 0.0).warning is none
+}
+
+test "with no discoveries, the first warning comes from whichever setting is reached first" {
+  var lord = Series.lord()
+  var saffron = Series.saffron()
+  var as_before = Series.saffron(warn_threshold: 0.0)
+  expect run_until_warned(edit lord).test == 326
+  expect run_until_warned(edit as_before).test == 326
+
+  ticket = run_until_warned(edit saffron)
+  expect ticket.test == 321 and ticket.warning?.next_threshold == 0.000000996073137
+}
+
+test "the warning starts at warn_threshold, which is rounded to the nearest unit and saved" {
+  (setting, is_warned) = each(
+    (0.007142857142864, true),
+    (0.0071428571428636, true),
+    (0.0071428571428634, false),
+    (0.007142857142863, false),
+  )
+
+  series = Series.lord(warn_threshold: setting)
+  expect (series.warning() is not none) == is_warned
+  expect json.decode<Series>(json.encode(series)).warning() == series.warning()
+  expect bytes.try_decode<Series>(bytes.encode(series)) == series
+}
+
+test "warn_threshold has to be from 0 to 1" {
+  bad = each(-0.1, 1.1, 0.0 / 0.0)
+  expect Series.lord(warn_threshold: bad) fails :warn_threshold
+  expect Series.saffron(warn_threshold: bad) fails :warn_threshold
+  expect Series.saffron(warn_threshold: 1.0).warning() is not none
+}
+
+test "the default warn_threshold is rounded down" {
+  expect Series.lord(alpha: 99_999e-15) == Series.lord(alpha: 99_999e-15, warn_threshold: 1e-15)
+}
+
+test "SAFFRON's settings keep their positions" {
+  expect Series.saffron(0.1, 0.02, 0.001, 0.3) == Series.saffron(0.1, 0.02, 0.001, lambda: 0.3)
+}
+
+test "the next threshold stops at the cap" {
+  var series = Series.lord(warn_threshold: 0.05)
+  for _ in 0..1000 { _ = series.ask() }
+  for number in 1..=1000 { _ = series.report(number, 0.0) }
+  expect series.warning()?.next_threshold == 0.05
+}
 
 // `finish` picks a pending test, and gives it a p-value in 255ths.
 type Step = start | finish(u8, u8)
 
 fn threshold_if_asked(take series: Series) -> F64 { series.ask().threshold }
 
-test "a warning gives the threshold that an ask right then would" (
+test "a warning comes exactly when the allowance or what an ask would give is low, and says both" (
   uses_lord: Bool,
+  allowance_limit: u8,
+  threshold_limit: u8,
   steps: List<Step>,
 ) {
-  var series = if uses_lord { Series.lord(warn_at: 1.0) } else { Series.saffron(warn_at: 1.0) }
+  warn_at = F64(allowance_limit) / 1000.0
+  warn_threshold = F64(threshold_limit) / 10_000.0
+  var series = if uses_lord {
+    Series.lord(warn_at: warn_at, warn_threshold: warn_threshold)
+  } else {
+    Series.saffron(warn_at: warn_at, warn_threshold: warn_threshold)
+  }
+
   for step in steps {
     waiting = series.pending_tests()
     warning = match step {
@@ -18,14 +106,11 @@ test "a warning gives the threshold that an ask right then would" (
       :start | :finish(_, _) => series.ask().warning
     }
 
+    next = threshold_if_asked(series)
     expect warning == series.warning()
-    if series.allowance() <= 1.0 { expect warning?.next_threshold == threshold_if_asked(series) }
+    expect (warning is not none) == (series.allowance() <= warn_at or next <= warn_threshold)
+    if warning is some(given) {
+      expect given.next_threshold == next and given.allowance == series.allowance()
+    }
   }
-}
-
-test "the next threshold stops at the cap" {
-  var series = Series.lord(warn_at: 1.0)
-  for _ in 0..10 { _ = series.ask() }
-  for number in 1..=10 { _ = series.report(number, 0.0) }
-  expect series.warning()?.next_threshold == 0.05
 }
