@@ -59,12 +59,15 @@ pub spec fn Purse.is_share_of(self, whole: Purse) -> Bool {
 // Rounding down would strand the last units in each pot.
 fn Purse.share_from(self, pot: Int) -> Amount {
   require 0 <= pot < pot_count
+  claim result == share_of(@pots[pot], pot)
 
   units.divide_up(@pots[pot], 2 << (2 * pot))
 }
 
 // What `draw` would take out.
 pub fn Purse.next_share(self) -> Amount {
+  claim result == range_list(0, pot_count).sum(pot => share_of(@pots[pot], pot))
+
   var total: Amount = 0
   for pot in 0..pot_count { total += @share_from(pot) }
   total
