@@ -352,7 +352,7 @@ pub fn Series.allowance(self) -> F64 {
 pub fn Series.allowance_units(self) -> Amount { @purse.total() }
 
 // The threshold that `ask` would give now.
-fn Series.next_threshold(self) -> Chance { @plan.threshold_for(@purse.next_share()) }
+fn Series.next_threshold(self) -> Chance { @plan.threshold_for(@purse.next_share().total()) }
 
 // Returns a warning for as long as the allowance is at or below warn_at, or the next threshold is
 // at or below warn_threshold.

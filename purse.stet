@@ -56,26 +56,25 @@ pub spec fn Purse.is_share_of(self, whole: Purse) -> Bool {
   every pot in 0..pot_count { @pots[pot] == share_of(whole.pots[pot], pot) }
 }
 
-// Rounding down would strand the last units in each pot.
-fn Purse.share_from(self, pot: Int) -> Amount {
-  require 0 <= pot < pot_count
-  claim result == share_of(@pots[pot], pot)
-
-  units.divide_up(@pots[pot], 2 << (2 * pot))
-}
-
 // What `draw` would take out.
-pub fn Purse.next_share(self) -> Amount {
-  claim result == range_list(0, pot_count).sum(pot => share_of(@pots[pot], pot))
+pub fn Purse.next_share(self) -> Purse {
+  claim result.is_share_of(self)
 
-  var total: Amount = 0
-  for pot in 0..pot_count { total += @share_from(pot) }
-  total
+  var share = Purse.empty()
+  for pot in 0..pot_count {
+    invariant every done in 0..pot { share.pots[done] == share_of(@pots[done], done) }
+    invariant every each_pot in 0..pot_count { share.pots[each_pot] <= @pots[each_pot] }
+
+    // Rounding down would strand the last units in each pot.
+    share.pots[pot] = units.divide_up(@pots[pot], 2 << (2 * pot))
+  }
+
+  share
 }
 
 // Takes out one test's share.
 pub fn Purse.draw(edit self) -> Purse {
-  claim result.total() == (old self).next_share()
+  claim result.total() == (old self).next_share().total()
   claim @total() + result.total() == (old self).total()
   claim result.is_share_of(old self)
   claim every pot in 0..pot_count { @pots[pot] == (old @pots)[pot] - result.pots[pot] }
@@ -84,24 +83,8 @@ pub fn Purse.draw(edit self) -> Purse {
   claim (result.total() > 0) == ((old self).total() > 0)
   claim 2 * result.total() <= (old self).total() + 2 * pot_count
 
-  var drawn = Purse.empty()
-  for pot in 0..pot_count {
-    // Units only move from one purse to the other.
-    invariant @pots.sum() + drawn.pots.sum() == (old @pots).sum()
-    invariant every later in pot..pot_count {
-      drawn.pots[later] == 0 and @pots[later] == (old @pots)[later]
-    }
-
-    invariant every done in 0..pot {
-      drawn.pots[done] == share_of((old @pots)[done], done)
-        and @pots[done] == (old @pots)[done] - drawn.pots[done]
-    }
-
-    share = @share_from(pot)
-    @pots[pot] -= share
-    drawn.pots[pot] = share
-  }
-
+  drawn = @next_share()
+  for pot in 0..pot_count { @pots[pot] -= drawn.pots[pot] }
   drawn
 }
 
