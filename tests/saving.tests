@@ -6,8 +6,8 @@ import ./damage { Format }
 import ./forging { Form }
 
 // Test 1 is a discovery, test 2 found nothing and test 3 is pending.
-fn busy_series() -> Series {
-  var series = Series.saffron()
+fn busy_series(warn_threshold: F64? = none) -> Series {
+  var series = Series.saffron(warn_threshold: warn_threshold)
   for _ in 0..3 { _ = series.ask() }
   _ = series.report(1, 0.001)
   _ = series.report(2, 0.9)
@@ -61,6 +61,15 @@ test "a series from an earlier save gets the default warn_threshold for its alph
   saved = json.encode(Series.lord(alpha: 0.123456789012345, warn_threshold: 0.5))
   restored = each(Form.earlier_json, Form.earlier_bytes).read_forged(saved)
   expect restored == Series.lord(alpha: 0.123456789012345, warn_threshold: 0.00000246913578)
+}
+
+// The first version with checksums saved these. If they stop reading, so have users' saves.
+const checksummed_json: Str = embed "golden/checksummed.json"
+const checksummed_hex: Str = embed "golden/checksummed.hex"
+
+test "a series that was saved with a checksum still reads" {
+  expect each(json.decode<Series>(checksummed_json), from_hex(checksummed_hex))
+    == busy_series(warn_threshold: 0.00001)
 }
 
 data Monitor is Json, Bytes { name: Text, series: Series }
