@@ -24,5 +24,6 @@ None.
 - A second report of a test is refused even if its p-value is the same.
 - Settings are rounded to 15 decimal places, and one that has to be positive is refused if it rounds to 0.
 - The default `warn_threshold` is rounded down to whole units, and a series from an earlier version's save gets it.
+- A warning's text prints a number below 0.000001 with an exponent, as in 9.99984715e-7.
 - Stakes are rounded up to whole units, so a series that discovers nothing does run out, where the papers' formulas never would. With the default starting allowance, that takes about 760 million tests at an `alpha` of 0.05, and 60,000 at 5e-8.
 - An empty allowance gives thresholds of 0. A p-value of exactly 0 is still a discovery then.

@@ -34,7 +34,7 @@ fn main() {
 | `verdict(test)`, `threshold(test)` | Return a decided test's verdict and a pending test's threshold, or else none. |
 | `pending_tests()`, `test_count`, `discovery_count()` | Say where the series stands. |
 | `allowance()`, `allowance_units()` | Return what's left to spend, as a float or in whole units of 10⁻¹⁵. |
-| `warning()` | Returns a warning while the allowance is nearly exhausted. You can go on testing, but only a very strong result will be a discovery. After many discoveries, thresholds can fall very low long before it warns. |
+| `warning()` | Returns a warning while the allowance is nearly exhausted, or the next threshold is tiny. It has the `allowance`, the `pending_count` and the `next_threshold`, which is what `ask` would give now. You can go on testing, but only a very strong result will be a discovery. |
 
 A test whose threshold is capped still pays what the uncapped one would have cost. That can be far more than its price, as when a batch of discoveries has just been reported.
 
@@ -44,6 +44,7 @@ A test whose threshold is capped still pays what the uncapped one would have cos
 | `starting_allowance` | `alpha` / 2 | An advance on the first discovery, of at most `alpha`. |
 | `warn_at` | `starting_allowance` / 20 | The series warns while its allowance is at or below this. |
 | `lambda` | 0.5 | SAFFRON's cutoff for a refund. |
+| `warn_threshold` | `alpha` / 50,000 | The series also warns while its next threshold is at or below this. After many discoveries, that comes long before the allowance is low. |
 
 ## Surviving a restart
 A new series is a new allowance, so keep one series and save it, as JSON or bytes. Save it after `ask` and before you run the test, and after `report` and before you act on the verdict. Spending from a copy or an older save voids the guarantee. This example needs `may edit ./` in your program's limits.
@@ -71,6 +72,8 @@ Each save carries a checksum of everything in the series, so a damaged one fails
 
 Saves from earlier versions still read. They have no checksum, and are protected once they're saved again. Earlier versions can't read the new saves.
 
+If your program recorded its saved types with an earlier version, `stet check` will ask once whether old data is read as it was. It is, so run the `stet accept` command that it prints, with `:same` and never `:lost`. A series can be a field of your own saved type, but not a `format.Flat` one.
+
 ## The statistics
 The rules are LORD++ (Ramdas and others, 2017) and SAFFRON (Ramdas and others, 2018), with pending tests treated as in Zrnic, Ramdas and Jordan (2021). Those papers bound the false discovery rate when the p-values of noise are valid and independent, and the timing of tests and reports doesn't depend on them. Tests on overlapping data aren't independent.
 
@@ -78,7 +81,7 @@ Both rules spread each deposit over the tests that follow it. Here the nth test 
 
     γ(n) = Σ w·r·(1 − r)^(n − 1)   over k = 0 to 15, where r = 2^−(2k + 1) and w = 2^−min(k + 1, 15)
 
-which is about 0.45 / n^1.5. Other tools default to other sequences, so their thresholds differ. This one lets `ask` and `report` take constant time, about 0.1 µs for the pair. Memory grows only with pending tests and discoveries.
+which is about 0.45 / n^1.5. Other tools default to other sequences, so their thresholds differ. This one lets `ask` and `report` take constant time, about 0.2 µs for the pair. Memory grows only with pending tests and discoveries.
 
 ## What's proved
 Thresholds and verdicts:
@@ -92,11 +95,14 @@ The allowance:
 - It never goes negative, and every unit that was earned is accounted for.
 - A test is paid for in full when it's asked for. If it then finds nothing and gets no refund, the allowance stays just as it was while the test was pending.
 - The prices of all tests that are pending or weren't refunded, plus the allowance, never exceed `alpha` times the number of discoveries, or `alpha` if there are none. This is the bound that the papers' guarantees rest on.
-- `ask` and `report` return a warning exactly when they leave the allowance at or below `warn_at`. It says how much is left, and how many tests are pending.
+- `ask`, `report` and `warning` return a warning exactly when they leave the allowance at or below `warn_at`, or the next threshold at or below `warn_threshold`. It says how much is left, how many tests are pending, and the threshold that an `ask` right then would give.
 
 Floats and units:
 - The accounts above are exact, in units of 10⁻¹⁵. The float that you're given as a threshold, and that your p-value is judged by, is within a quarter of a unit of the threshold that was paid for. `allowance()` is the units divided by 10¹⁵, in floating point.
-- A series starts under the rule that you chose, with each setting within three quarters of a unit of what you gave. Settings are accepted exactly when they're in range after that rounding.
+- A series starts under the rule that you chose, with each setting within three quarters of a unit of what you gave. Settings are accepted exactly when they're in range after that rounding, or before it for `warn_at` and `warn_threshold`.
+
+Saves:
+- What's handed to the format to write has everything in the series, and passes the reader's checks and the checksum. Writing it as JSON or bytes and reading that back is only tested.
 
 The proofs are about the calls on one series. They don't cover a caller who looks at the data before `ask`, or who spends from a copy or an older save.
 
@@ -110,6 +116,6 @@ The proofs are about the calls on one series. They don't cover a caller who look
 - Over a run of tests, the shares add up to the spending sequence above and the thresholds match the published formulas, within the limits in NOTES.md. Smaller p-values never lead to lower thresholds.
 - The false discovery rate stays under `alpha` in simulations. The theorem itself is the papers'.
 - Settings round to the nearest unit, and `alpha` and `lambda` have the defaults above.
-- A refusal of a setting, an unknown test or a bad p-value gives the right reason.
-- A saved series reads back and carries on the same, even if the first version of this package saved it.
+- A refusal of a setting, an unknown test or a bad p-value gives the right reason, and a warning has the right text.
+- A saved series reads back and carries on the same, even if the first version of this package saved it. One from an earlier version gets the default `warn_threshold`.
 - With any one bit flipped, or with wider random damage, a save is refused or reads as exactly the series that was saved.
