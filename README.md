@@ -72,7 +72,7 @@ Each save carries a checksum of everything in the series, so a damaged one fails
 
 Saves from earlier versions still read. They have no checksum, and are protected once they're saved again. Earlier versions can't read the new saves.
 
-If your program recorded its saved types with an earlier version, `stet check` will ask once whether old data is read as it was. It is, so run the `stet accept` command that it prints, with `:same` and never `:lost`. A series can be a field of your own saved type, but not a `format.Flat` one.
+If your program recorded its saved types with an earlier version, `stet check` will ask once whether old data is read as it was. It is, so give one `stet accept` all the `:same` and `OLD=NEW` words that it prints, and never `:lost`. A series can be a field of your own saved type, but not a `format.Flat` one.
 
 ## The statistics
 The rules are LORD++ (Ramdas and others, 2017) and SAFFRON (Ramdas and others, 2018), with pending tests treated as in Zrnic, Ramdas and Jordan (2021). Those papers bound the false discovery rate when the p-values of noise are valid and independent, and the timing of tests and reports doesn't depend on them. Tests on overlapping data aren't independent.
@@ -118,4 +118,4 @@ The proofs are about the calls on one series. They don't cover a caller who look
 - Settings round to the nearest unit, and `alpha` and `lambda` have the defaults above.
 - A refusal of a setting, an unknown test or a bad p-value gives the right reason, and a warning has the right text.
 - A saved series reads back and carries on the same, even if the first version of this package saved it. One from an earlier version gets the default `warn_threshold`.
-- With any one bit flipped, or with wider random damage, a save is refused or reads as exactly the series that was saved.
+- With any one bit flipped, or with wider random damage, a save that has a checksum is refused or reads as exactly the series that was saved.
