@@ -8,11 +8,13 @@ None.
 2. A verdict is never revised.
 3. The allowance, kept in whole units, never goes negative.
 4. A pending test is budgeted as though it will discover nothing.
-5. I never take more risk of false alarms than my discoveries have earned.
+5. I never take more risk of false alarms than my discoveries have earned plus what I'm told was granted, and no granted unit ever reaches the allowance.
 6. I'm warned exactly when the allowance is at or below `warn_at` or the next threshold is at or below `warn_threshold`. The next threshold that I'm told is the one that an `ask` right then would give.
-7. The threshold that I'm given is the one that was paid for, and the highest that its stake pays for, up to the cap.
+7. The threshold that I'm given is the one that was paid for, and the highest that its stake pays for, up to the cap. If that's below the floor, I'm given the floor, and a grant pays just the difference.
 8. No threshold passes the cap, which is `alpha` under LORD and `lambda` under SAFFRON, even in a series that was read from a save.
-9. Damage to one bit of a save never changes a verdict, a threshold, a setting or the allowance, unless an earlier version wrote that save without a checksum.
+9. Damage to one bit of a save never changes a verdict, a threshold, a setting, the allowance or what was granted, unless an earlier version wrote that save without a checksum.
+10. No test's threshold is below the floor that was set when it was asked for.
+11. A series whose floor has always been 0 is granted nothing, and gives every answer as it did before there were floors.
 
 ## Other rules
 - LORD's cap isn't in the published formula, which passes `alpha` only after more than one discovery is reported between one test and the next. A large batch can take it past 1. SAFFRON's cap is as published.
@@ -22,8 +24,9 @@ None.
 - A series is an ordinary value. Copies of it each spend the same allowance, and can give one test number different verdicts.
 - A test's threshold and p-value aren't kept once it's decided. Its verdict is kept forever.
 - A second report of a test is refused even if its p-value is the same.
-- Settings are rounded to 15 decimal places, and one that has to be positive is refused if it rounds to 0.
+- Settings are rounded to 15 decimal places, and one that has to be positive is refused if it rounds to 0. A negative floor that rounds to 0 is accepted as 0.
 - The default `warn_threshold` is rounded down to whole units, and a series from an earlier version's save gets it.
 - A warning's text prints a number below 0.000001 with an exponent, as in 9.99984715e-7.
 - Stakes are rounded up to whole units, so a series that discovers nothing does run out, where the papers' formulas never would. With the default starting allowance, that takes about 760 million tests at an `alpha` of 0.05, and 60,000 at 5e-8.
-- An empty allowance gives thresholds of 0. A p-value of exactly 0 is still a discovery then.
+- With no floor, an empty allowance gives thresholds of 0. A p-value of exactly 0 is still a discovery then.
+- A save without a checksum is refused if it has a floor or a grant, since no version wrote one like that.
