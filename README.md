@@ -34,6 +34,7 @@ fn main() {
 | `verdict(test)`, `threshold(test)` | Return a decided test's verdict and a pending test's threshold, or else none. |
 | `pending_tests()`, `test_count`, `discovery_count()` | Say where the series stands. |
 | `allowance()`, `allowance_units()` | Return what's left to spend, as a float or in whole units of 10⁻¹⁵. |
+| `next_threshold()` | Returns the threshold that `ask` would give now, and spends nothing. |
 | `warning()` | Returns a warning while the allowance is nearly exhausted, or the next threshold is tiny. It has the `allowance`, the `pending_count` and the `next_threshold`, which is what `ask` would give now. You can go on testing, but only a very strong result will be a discovery. |
 
 A test whose threshold is capped still pays what the uncapped one would have cost. That can be far more than its price, as when a batch of discoveries has just been reported.

@@ -188,6 +188,7 @@ pub fn Series.ask(edit self) -> Ticket {
   claim result.test == @test_count == old @test_count + 1
   claim (old self).threshold(result.test) is none and (old self).verdict(result.test) is none
   claim identical(@threshold(result.test), some(result.threshold))
+  claim identical(result.threshold, (old self).next_threshold())
   claim every test: Int { @verdict(test) == (old self).verdict(test) }
   claim identical(result.warning, @warning())
 
@@ -351,21 +352,23 @@ pub fn Series.allowance(self) -> F64 {
 // The exact allowance, where a probability of 1 is 10^15 units.
 pub fn Series.allowance_units(self) -> Amount { @purse.total() }
 
-// The threshold that `ask` would give now.
-fn Series.next_threshold(self) -> Chance { @plan.threshold_for(@purse.next_share().total()) }
+// The threshold that `ask` would give now. Looking spends nothing.
+pub fn Series.next_threshold(self) -> F64 { units.to_float(@next_threshold_units()) }
+
+fn Series.next_threshold_units(self) -> Chance { @plan.threshold_for(@purse.next_share().total()) }
 
 // Returns a warning for as long as the allowance is at or below warn_at, or the next threshold is
 // at or below warn_threshold.
 pub fn Series.warning(self) -> Warning? {
   claim (result is not none)
-    == (@allowance_units() <= @plan.warn_at or @next_threshold() <= @plan.warn_threshold)
+    == (@allowance_units() <= @plan.warn_at or @next_threshold_units() <= @plan.warn_threshold)
   claim if result is some(given) {
     identical(given.allowance, @allowance())
       and given.pending_count == @pending.size
-      and identical(given.next_threshold, units.to_float(@next_threshold()))
+      and identical(given.next_threshold, @next_threshold())
   }
 
-  next = @next_threshold()
+  next = @next_threshold_units()
   if @allowance_units() > @plan.warn_at and next > @plan.warn_threshold { return none }
   Warning {
     allowance: @allowance(),

@@ -72,6 +72,11 @@ test "SAFFRON's settings keep their positions" {
   expect Series.saffron(0.1, 0.02, 0.001, 0.3) == Series.saffron(0.1, 0.02, 0.001, lambda: 0.3)
 }
 
+test "the next threshold is given even when there's no warning" {
+  series = Series.lord()
+  expect series.warning() is none and series.next_threshold() == 0.007142857142864
+}
+
 test "the next threshold stops at the cap" {
   var series = Series.lord(warn_threshold: 0.05)
   for _ in 0..1000 { _ = series.ask() }
@@ -107,6 +112,7 @@ test "a warning comes exactly when the allowance or what an ask would give is lo
     }
 
     next = threshold_if_asked(series)
+    expect series.next_threshold() == next
     expect warning == series.warning()
     expect (warning is not none) == (series.allowance() <= warn_at or next <= warn_threshold)
     if warning is some(given) {
