@@ -16,13 +16,15 @@ import ./units { Chance }
 
 pub type Amount = units.Amount
 
+pub type Total = units.Total
+
 pub type BadSetting = plan.BadSetting
 
 pub type Verdict = discovery | no_discovery
 
 // Says that the allowance is nearly exhausted, or that the next test can use very little of it.
-// Testing can go on and stays sound, but only a very strong result will be a discovery. The next
-// threshold is what `ask` would give now.
+// Testing can go on and stays sound, but without a floor only a very strong result will be a
+// discovery. The next threshold is what `ask` would give now.
 pub data Warning { allowance: F64, pending_count: Size, next_threshold: F64 }
 
 Warning is Shown {
@@ -33,11 +35,12 @@ Warning is Shown {
   }
 }
 
-// The answer to `ask`. Tests are numbered from 1.
-pub data Ticket { test: Int, threshold: F64, warning: Warning? }
+// The answer to `ask`. Tests are numbered from 1. A test is on the floor if its stake paid for less
+// than the floor, so that it needed a grant.
+pub data Ticket { test: Int, threshold: F64, warning: Warning?, on_floor: Bool }
 
-// The answer to `report`. The verdict is final.
-pub data Outcome { verdict: Verdict, threshold: F64, warning: Warning? }
+// The answer to `report`. The verdict is final, and on_floor is as it was on the test's ticket.
+pub data Outcome { verdict: Verdict, threshold: F64, warning: Warning?, on_floor: Bool }
 
 // Why a report was refused. A caller that repeats a report learns the verdict that stands.
 pub type BadReport = unknown_test | already_decided(Verdict) | not_a_p_value
@@ -52,8 +55,9 @@ BadReport is Shown {
   }
 }
 
-// The stake is what was drawn from the purse to pay for the threshold.
-data Pending { threshold: Chance, stake: Purse }
+// The stake is what was drawn from the purse to pay for the threshold. A grant pays the rest for a
+// test on the floor, and no other test has one.
+data Pending { threshold: Chance, stake: Purse, grant: Amount = 0 }
 
 // A test that's neither pending nor a discovery found nothing, so it takes no memory.
 pub type Series {
@@ -63,23 +67,39 @@ pub type Series {
   pending: Map<Int, Pending>,
   discoveries: Set<Int>,
 
-  // The prices of the decided tests that weren't refunded.
+  // What the allowance paid of the prices of the decided tests that weren't refunded.
   spent: Amount,
 
   // What those tests staked beyond their prices, because a threshold was capped or rounded down.
   forfeited: Amount,
+
+  // The lowest threshold that the next test can get.
+  floor_units: Chance,
+
+  // All the grants that haven't been cancelled, and those of them whose tests are decided.
+  grants: Total,
+  spent_grants: Total,
 }
   claim every test, _ in @pending { 1 <= test <= @test_count and not @discoveries.has(test) }
   claim every test in @discoveries { 1 <= test <= @test_count }
 
-  // A pending test's threshold is the highest that its stake pays for, and never past the cap.
-  claim every _, entry in @pending { entry.threshold == @plan.threshold_for(entry.stake.total()) }
+  // A pending test's threshold is the highest that its stake pays for, unless a grant makes the
+  // stake up to just its price. Neither a threshold nor the floor is ever past the cap.
+  claim every _, entry in @pending { entry.is_paid_for(@plan) }
   claim every _, entry in @pending { entry.threshold <= @plan.highest_threshold() }
+  claim @floor_units <= @plan.highest_threshold()
 
-  // Each pending test has paid in full, and every unit that was earned is accounted for.
-  claim every _, entry in @pending { @plan.price_of(entry.threshold) <= entry.stake.total() }
+  // Each pending test has paid in full, and every unit that was earned is accounted for. Grants are
+  // no part of that sum, so none of them reaches the allowance.
+  claim every _, entry in @pending {
+    @plan.price_of(entry.threshold) <= entry.stake.total() + entry.grant
+  }
+
   claim @purse.total() + @pending.values().sum(entry => entry.stake.total()) + @spent + @forfeited
     == @plan.earned(@discoveries.size)
+
+  // So is every unit that was granted.
+  claim @pending.values().sum(entry => entry.grant) + @spent_grants == @grants
 
   // No verdict is ever revised.
   claim every method {
@@ -99,18 +119,24 @@ pub type Series {
     }
   }
 
+fn Pending.is_paid_for(self, chosen: Plan) -> Bool {
+  if @grant == 0 { return @threshold == chosen.threshold_for(@stake.total()) }
+  @threshold <= chosen.highest_threshold()
+    and @stake.total() + @grant == chosen.price_of(@threshold)
+}
+
 // The papers' estimate of the number of false alarms. It's the price of every threshold that has
 // been given out and not refunded, so a pending test counts in full.
 pub spec fn Series.risk(self) -> Int {
-  @spent + @pending.values().sum(entry => @plan.price_of(entry.threshold))
+  @spent + @spent_grants + @pending.values().sum(entry => @plan.price_of(entry.threshold))
 }
 
-// The bound that LORD's and SAFFRON's guarantees rest on. It would hold even if the whole allowance
-// were spent, and no pending test found anything.
+// With nothing granted, this is the bound that LORD's and SAFFRON's guarantees rest on. It would
+// hold even if the whole allowance were spent, and no pending test found anything.
 pub proof fn risk_is_earned(series: Series) {
   claim series.allowance_units() >= 0
   claim series.risk() + series.allowance_units()
-    <= series.plan.alpha * max(series.discovery_count(), 1)
+    <= series.plan.alpha * max(series.discovery_count(), 1) + series.granted_units()
 }
 
 // Starts a series under LORD, where every test pays for its threshold.
@@ -119,43 +145,54 @@ pub proof fn risk_is_earned(series: Series) {
 // alpha unless it's given. The series warns while its allowance is at or below warn_at, which is a
 // twentieth of the starting allowance unless it's given. It also warns while its next threshold is
 // at or below warn_threshold, which is alpha / 50,000 unless it's given.
+//
+// No threshold is below the floor, which can be from 0 to alpha. What the allowance doesn't pay of
+// it is granted, and once anything is, alpha no longer bounds the share of false alarms.
 pub fn Series.lord(
   alpha: F64 = 0.05,
   starting_allowance: F64? = none,
   warn_at: F64? = none,
   warn_threshold: F64? = none,
+  floor: F64 = 0.0,
 ) -> Series fails BadSetting {
-  claim succeeds == plan.are_valid(alpha, starting_allowance, warn_at, warn_threshold)
+  claim succeeds
+    == (plan.are_valid(alpha, starting_allowance, warn_at, warn_threshold)
+      and plan.is_valid_floor(floor, units.from_float(alpha) else 0))
   claim if succeeds {
     result.is_new()
       and result.plan.rule is :lord
       and result.plan.has_settings(alpha, starting_allowance, warn_at, warn_threshold)
+      and units.is_near(result.floor_units, floor)
   }
 
-  start(Plan.new(:lord, alpha, starting_allowance, warn_at, warn_threshold))
+  start(Plan.new(:lord, alpha, starting_allowance, warn_at, warn_threshold), floor)
 }
 
 // Starts a series under SAFFRON, where a test pays 1 / (1 - lambda) times its threshold, and gets
-// it all back if its p-value is no more than lambda. The other settings are as for LORD.
+// it all back if its p-value is no more than lambda. The floor can be from 0 to lambda, and the
+// other settings are as for LORD.
 pub fn Series.saffron(
   alpha: F64 = 0.05,
   starting_allowance: F64? = none,
   warn_at: F64? = none,
   lambda: F64 = 0.5,
   warn_threshold: F64? = none,
+  floor: F64 = 0.0,
 ) -> Series fails BadSetting {
   claim succeeds
     == (plan.are_valid(alpha, starting_allowance, warn_at, warn_threshold)
-      and 0 < (units.from_float(lambda) else 0) < units.one)
+      and 0 < (units.from_float(lambda) else 0) < units.one
+      and plan.is_valid_floor(floor, units.from_float(lambda) else 0))
   claim if succeeds {
     result.is_new()
       and result.plan.rule is :saffron(kept)
       and units.is_near(kept, lambda)
       and result.plan.has_settings(alpha, starting_allowance, warn_at, warn_threshold)
+      and units.is_near(result.floor_units, floor)
   }
 
   cutoff = plan.to_level(lambda) else fail :lambda
-  start(Plan.new(:saffron(cutoff), alpha, starting_allowance, warn_at, warn_threshold))
+  start(Plan.new(:saffron(cutoff), alpha, starting_allowance, warn_at, warn_threshold), floor)
 }
 
 // A new series has run no test and taken no risk, and has just its starting allowance.
@@ -163,11 +200,15 @@ pub spec fn Series.is_new(self) -> Bool {
   @test_count == 0
     and @discovery_count() == 0
     and @risk() == 0
+    and @granted_units() == 0
     and @allowance_units() == @plan.starting_allowance
 }
 
-fn start(settings: Plan) -> Series {
-  claim result.is_new() and result.plan == settings
+fn start(settings: Plan, floor: F64) -> Series fails BadSetting {
+  claim succeeds == plan.is_valid_floor(floor, settings.highest_threshold())
+  claim if succeeds {
+    result.is_new() and result.plan == settings and units.is_near(result.floor_units, floor)
+  }
 
   var funds = Purse.empty()
   funds.deposit(settings.starting_allowance)
@@ -179,6 +220,9 @@ fn start(settings: Plan) -> Series {
     discoveries: Set(),
     spent: 0,
     forfeited: 0,
+    floor_units: settings.to_floor(floor),
+    grants: 0,
+    spent_grants: 0,
   }
 }
 
@@ -201,13 +245,15 @@ pub fn Series.ask(edit self) -> Ticket {
     identical(warned.next_threshold, result.threshold)
   }
 
-  // It's paid for now, out of the allowance.
+  // It's paid for now, out of the allowance and any grant.
   claim @pending.get(result.test) is some(added)
     and identical(result.threshold, units.to_float(added.threshold))
     and @risk() == (old self).risk() + @plan.price_of(added.threshold)
     and @allowance_units() == (old self).allowance_units() - added.stake.total()
+    and @granted_units() == (old self).granted_units() + added.grant
 
-  // It stakes its share of the allowance, and gets the highest threshold that the stake pays for.
+  // It stakes its share of the allowance, and gets at least the highest threshold that the stake
+  // pays for.
   claim @pending[result.test].stake.is_share_of(old @purse)
   claim {
     given = @pending[result.test].threshold
@@ -215,9 +261,22 @@ pub fn Series.ask(edit self) -> Ticket {
     given == @plan.highest_threshold() or @plan.price_of(given + 1) > paid
   }
 
-  // Under LORD, a threshold is 0 only if the allowance is empty.
+  // It's on the floor exactly if its stake can't pay for the floor. Then it gets the floor, and is
+  // granted just the difference. Any other test is granted nothing.
+  claim result.threshold >= (old self).floor()
+  claim {
+    paid = (old self).allowance_units() - @allowance_units()
+    shortfall = @plan.price_of(old @floor_units) - paid
+    result.on_floor == (shortfall > 0)
+      and @granted_units() == (old self).granted_units() + max(shortfall, 0)
+  }
+
+  claim if result.on_floor { identical(result.threshold, (old self).floor()) }
+  claim result.on_floor == (@pending[result.test].grant > 0)
+
+  // Under LORD, a threshold is 0 only if the allowance is empty and there's no floor.
   claim if @plan.rule is :lord {
-    (result.threshold > 0.0) == ((old self).allowance_units() > 0)
+    (result.threshold > 0.0) == ((old self).allowance_units() > 0 or @floor_units > 0)
   }
 
   // The float that the user is given risks no more than was paid, to within a quarter of a unit.
@@ -225,14 +284,19 @@ pub fn Series.ask(edit self) -> Ticket {
   claim 0.0 <= result.threshold <= units.to_float(@plan.highest_threshold())
 
   stake = @purse.draw()
-  threshold = @plan.threshold_for(stake.total())
+  paid_for = @plan.threshold_for(stake.total())
+  on_floor = paid_for < @floor_units
+  threshold = if on_floor { @floor_units } else { paid_for }
+  grant = if on_floor { @plan.price_of(threshold) - stake.total() } else { 0 }
   proof units.floats_lose_nothing(0, threshold)
   proof units.floats_lose_nothing(threshold, 0)
   proof units.floats_lose_nothing(threshold, @plan.highest_threshold())
   proof units.floats_lose_nothing(threshold, @plan.warn_threshold)
+  proof units.floats_lose_nothing(@floor_units, threshold)
+  @grants = @grants.checked_add(grant) else panic("the grants add up to more than an i128 holds")
   @test_count += 1
-  @pending[@test_count] = Pending { threshold, stake }
-  Ticket { test: @test_count, threshold: units.to_float(threshold), warning: @warning() }
+  @pending[@test_count] = Pending { threshold, stake, grant }
+  Ticket { test: @test_count, threshold: units.to_float(threshold), warning: @warning(), on_floor }
 }
 
 // Decides a pending test, which is a discovery if its p-value is at or below its threshold. Tests
@@ -248,6 +312,7 @@ pub fn Series.report(edit self, test: Int, p_value: F64) -> Outcome fails BadRep
     identical(some(result.threshold), (old self).threshold(test))
       and (result.verdict == :discovery) == (p_value <= result.threshold)
       and @verdict(test) == result.verdict
+      and result.on_floor == ((old @pending)[test].grant > 0)
       and identical(result.warning, @warning())
   }
 
@@ -269,7 +334,8 @@ pub fn Series.report(edit self, test: Int, p_value: F64) -> Outcome fails BadRep
     other == test or @verdict(other) == (old self).verdict(other)
   }
 
-  // Only a refund takes back risk, and only a refund or a discovery adds to the allowance.
+  // Only a refund takes back risk, and only a refund or a discovery adds to the allowance. A
+  // refund returns just the stake, and cancels the grant.
   claim if succeeds {
     was = (old @pending)[test]
     is_refunded = @plan.refunds(p_value)
@@ -280,6 +346,7 @@ pub fn Series.report(edit self, test: Int, p_value: F64) -> Outcome fails BadRep
         == (old self).risk() - (if is_refunded { @plan.price_of(was.threshold) } else { 0 })
       and @allowance_units()
         == (old self).allowance_units() + reward + (if is_refunded { was.stake.total() } else { 0 })
+      and @granted_units() == (old self).granted_units() - (if is_refunded { was.grant } else { 0 })
   }
 
   // A test that finds nothing leaves the purse just as it was while the test was pending.
@@ -294,12 +361,18 @@ pub fn Series.report(edit self, test: Int, p_value: F64) -> Outcome fails BadRep
   if not 0.0 <= p_value <= 1.0 { fail :not_a_p_value }
   entry = @pending.swap_remove(test) else fail :unknown_test
 
+  // The grant is already part of the total, so spending it can't overflow.
+  prove @pending.values().sum(other => other.grant) >= 0
+  prove @spent_grants + entry.grant <= @grants
+
   if @plan.refunds(p_value) {
     @purse.put_back(entry.stake)
+    @grants -= entry.grant
   } else {
-    price = @plan.price_of(entry.threshold)
-    @spent += price
-    @forfeited += entry.stake.total() - price
+    paid = @plan.price_of(entry.threshold) - entry.grant
+    @spent += paid
+    @forfeited += entry.stake.total() - paid
+    @spent_grants += entry.grant
   }
 
   threshold = units.to_float(entry.threshold)
@@ -311,7 +384,7 @@ pub fn Series.report(edit self, test: Int, p_value: F64) -> Outcome fails BadRep
     @discoveries.add(test)
   }
 
-  Outcome { verdict, threshold, warning: @warning() }
+  Outcome { verdict, threshold, warning: @warning(), on_floor: entry.grant > 0 }
 }
 
 // Returns none if the test is pending, or hasn't been started.
@@ -352,10 +425,30 @@ pub fn Series.allowance(self) -> F64 {
 // The exact allowance, where a probability of 1 is 10^15 units.
 pub fn Series.allowance_units(self) -> Amount { @purse.total() }
 
+// The lowest threshold that `ask` will give.
+pub fn Series.floor(self) -> F64 {
+  claim identical(result, F64(@floor_units) / 1e15)
+
+  units.to_float(@floor_units)
+}
+
+// The risk that the floor has added, on the same scale as alpha. It's the total of the grants that
+// no refund has cancelled, so those of pending and abandoned tests count in full.
+pub fn Series.granted(self) -> F64 {
+  claim identical(result, F64(@granted_units()) / 1e15)
+
+  units.to_float(@granted_units())
+}
+
+// Exactly what was granted, where a probability of 1 is 10^15 units.
+pub fn Series.granted_units(self) -> Total { @grants }
+
 // The threshold that `ask` would give now. Looking spends nothing.
 pub fn Series.next_threshold(self) -> F64 { units.to_float(@next_threshold_units()) }
 
-fn Series.next_threshold_units(self) -> Chance { @plan.threshold_for(@purse.next_share().total()) }
+fn Series.next_threshold_units(self) -> Chance {
+  max(@plan.threshold_for(@purse.next_share().total()), @floor_units)
+}
 
 // Returns a warning for as long as the allowance is at or below warn_at, or the next threshold is
 // at or below warn_threshold.

@@ -14,7 +14,7 @@ pub data Plan {
   warn_threshold: Chance,
 } where starting_allowance <= alpha
 
-pub type BadSetting = alpha | lambda | starting_allowance | warn_at | warn_threshold
+pub type BadSetting = alpha | lambda | starting_allowance | warn_at | warn_threshold | floor
 
 pub BadSetting is Shown {
   fn text(self) -> Text {
@@ -24,6 +24,7 @@ pub BadSetting is Shown {
       :starting_allowance => "starting_allowance must be above 0, and no more than alpha"
       :warn_at => "warn_at must be from 0 to 1"
       :warn_threshold => "warn_threshold must be from 0 to 1"
+      :floor => "floor must be from 0 to the cap, which is alpha for LORD and lambda for SAFFRON"
     }
   }
 }
@@ -41,6 +42,11 @@ pub spec fn are_valid(
   }
 
   0 < target < one and 0.0 <= (warn_at else 0.0) <= 1.0 and 0.0 <= (warn_threshold else 0.0) <= 1.0
+}
+
+// Whether a floor is from 0 to the cap, once it's rounded to units.
+pub spec fn is_valid_floor(floor: F64, cap: Int) -> Bool {
+  units.nearest(floor) is some(rounded) and rounded <= cap
 }
 
 // Whether the plan has the settings that the user gave, and the defaults for the rest.
@@ -125,6 +131,18 @@ pub fn Plan.highest_threshold(self) -> Level {
     :lord => @alpha
     :saffron(lambda) => lambda
   }
+}
+
+// The floor can change while a series runs, so it's checked against the plan but isn't part of it.
+pub fn Plan.to_floor(self, setting: F64) -> Chance fails BadSetting {
+  claim if is_valid_floor(setting, @highest_threshold()) { succeeds } else { fails :floor }
+  claim if succeeds {
+    result <= @highest_threshold() and units.is_near(result, setting)
+  }
+
+  floor = units.nearest(setting) else fail :floor
+  if floor > @highest_threshold() { fail :floor }
+  floor
 }
 
 // The chance that a test of pure noise gets no refund.

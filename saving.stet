@@ -8,6 +8,8 @@ pub Series is Json, Bytes { is_saved = true }
 // place. The settings changed their name so that a damaged save can't lose its checksum and pass
 // for an earlier one. A format's `version` wouldn't do, since it isn't written when a series is
 // inside a caller's type that doesn't say `is_saved`.
+//
+// A save from before there were floors leaves out the floor and the grants, which are then 0.
 type Save {
   plan: EarlierPlan?,
   settings: Plan?,
@@ -17,14 +19,20 @@ type Save {
   discoveries: Set<Int>,
   spent: Amount,
   forfeited: Amount,
+  floor: Chance = 0,
+  granted: Total = 0,
+  spent_grants: Total = 0,
   checksum: Text?,
 }
   // A reader tests these, which are proved to be enough for the claims on Series.
   claim every test, _ in @pending { 1 <= test <= @test_count and not @discoveries.has(test) }
   claim every test in @discoveries { 1 <= test <= @test_count }
   claim if plan_of(@settings, @plan) is some(chosen) {
-    every _, entry in @pending { entry.threshold == chosen.threshold_for(entry.stake.total()) }
+    every _, entry in @pending { entry.is_paid_for(chosen) }
   }
+
+  claim if plan_of(@settings, @plan) is some(chosen) { @floor <= chosen.highest_threshold() }
+  claim @pending.values().sum(entry => entry.grant) + @spent_grants == @granted
 
   claim if plan_of(@settings, @plan) is some(chosen) {
     @purse.total() + @pending.values().sum(entry => entry.stake.total()) + @spent + @forfeited
@@ -61,6 +69,9 @@ pub Series is StandIn {
       discoveries: @discoveries,
       spent: @spent,
       forfeited: @forfeited,
+      floor: @floor_units,
+      granted: @grants,
+      spent_grants: @spent_grants,
       checksum: @checksum(),
     }
   }
@@ -74,12 +85,18 @@ pub Series is StandIn {
       discoveries: take save.discoveries,
       spent: save.spent,
       forfeited: save.forfeited,
+      floor_units: save.floor,
+      grants: save.granted,
+      spent_grants: save.spent_grants,
     }
 
-    is_earlier = save.settings is none and save.checksum is none
+    is_earlier =
+      save.settings is none and save.checksum is none and not series.has_floor_or_grants()
     if is_earlier or save.checksum == series.checksum() { series } else { none }
   }
 }
+
+fn Series.has_floor_or_grants(self) -> Bool { @floor_units > 0 or @grants > 0 }
 
 // A save has everything in its series, and the checksum never refuses one that's undamaged.
 pub proof fn reads_back(series: Series) {
@@ -90,7 +107,19 @@ pub proof fn reads_back(series: Series) {
 // which a database or a later Stet may change. Saves depend on this exact layout.
 fn Series.checksum(self) -> Text {
   // These patterns name every field, so that a new one can't be left out by mistake.
-  Series { plan: chosen, purse: funds, test_count, pending, discoveries, spent, forfeited } = self
+  Series {
+    plan: chosen,
+    purse: funds,
+    test_count,
+    pending,
+    discoveries,
+    spent,
+    forfeited,
+    floor_units,
+    grants,
+    spent_grants,
+  } = self
+
   Plan { rule, alpha, starting_allowance, warn_at, warn_threshold } = chosen
 
   var numbers = List<u8>()
@@ -108,7 +137,7 @@ fn Series.checksum(self) -> Text {
 
   put_number(edit numbers, pending.size)
   for test, entry in pending {
-    Pending { threshold, stake } = entry
+    Pending { threshold, stake, grant: _ } = entry
     put_number(edit numbers, test)
     put_number(edit numbers, threshold)
     for pot in stake.pots { put_number(edit numbers, pot) }
@@ -118,6 +147,13 @@ fn Series.checksum(self) -> Text {
   for test in discoveries { put_number(edit numbers, test) }
   put_number(edit numbers, spent)
   put_number(edit numbers, forfeited)
+
+  // These are left out when they're all 0, which gives the checksum that earlier versions wrote.
+  if @has_floor_or_grants() {
+    for number in [floor_units, grants, spent_grants] { put_number(edit numbers, number) }
+    for _, entry in pending { put_number(edit numbers, entry.grant) }
+  }
+
   crc.crc64(0, numbers).hex(16)
 }
 

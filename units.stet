@@ -11,6 +11,9 @@ pub const most: i128 = i128(one) << 56
 // A sum of probabilities. An Int could overflow after some thousands of discoveries.
 pub type Amount = i128 where 0 <= it <= most
 
+// A sum of grants. Nothing that was earned limits it, so it can pass `most`.
+pub type Total = i128 where it >= 0
+
 // The bound is half a unit, and some more for the rounding of the floats themselves.
 pub spec fn is_near(chance: Chance, probability: F64) -> Bool {
   (F64(chance) - probability * 1e15).abs() <= 0.75
@@ -22,12 +25,20 @@ pub fn from_float(probability: F64) -> Chance? {
   claim if result is some(chance) { is_near(chance, probability) }
 
   if not 0.0 <= probability <= 1.0 { return none }
-  (probability * F64(one)).round().to_int(0, one)
+  nearest(probability)
+}
+
+// Rounds to the nearest unit, and only then checks that the number is from 0 to 1.
+pub fn nearest(number: F64) -> Chance? {
+  claim if 0.0 <= number <= 1.0 { result is not none }
+  claim if result is some(chance) { is_near(chance, number) }
+
+  (number * F64(one)).round().to_int(0, one)
 }
 
 // Users are given floats, and p-values are judged by them, so the accounts only mean something if
 // this is right.
-pub fn to_float(amount: Amount) -> F64 {
+pub fn to_float(amount: Total) -> F64 {
   claim identical(result, F64(amount) / 1e15)
   claim if amount <= one { (result * 1e15 - F64(amount)).abs() <= 0.25 }
   claim if amount < one { result < 1.0 }

@@ -1,5 +1,7 @@
+import bytes
 import crc
 import fdr { Series }
+import json
 import random
 
 // A digest of every answer in a long run, with overlapping tests and a quiet spell in the middle.
@@ -24,4 +26,96 @@ fn digest_of_answers(take series: Series) -> Text {
 test "a series with no floor gives every answer as before" {
   expect digest_of_answers(Series.lord()) == "a78dda358a118620"
   expect digest_of_answers(Series.saffron()) == "a8d2e806655b1335"
+}
+
+// Runs tests that find nothing. Returns the number of the first that was on the floor, or else 0.
+fn run_quietly(edit series: Series, count: Int) -> Int {
+  var first_on_floor = 0
+  for _ in 0..count {
+    ticket = series.ask()
+    expect ticket.threshold >= series.floor()
+    expect series.report(ticket.test, 0.9).on_floor == ticket.on_floor
+    if ticket.on_floor and first_on_floor == 0 { first_on_floor = ticket.test }
+  }
+
+  first_on_floor
+}
+
+test "after a quiet year LORD still listens at its floor, and a discovery lifts it off" {
+  var series = Series.lord(floor: 0.0001), unfloored = Series.lord()
+  expect run_quietly(edit series, 24) == 24 and series.granted() == 0.000004859218044
+
+  _ = run_quietly(edit series, 301)
+  expect series.warning() is none
+  warned = series.ask()
+  expect warned.test == 326 and warned.warning?.next_threshold == 0.0001
+  _ = series.report(326, 0.9)
+
+  _ = run_quietly(edit series, 8760 - 326)
+  expect run_quietly(edit unfloored, 8760) == 0 and unfloored.granted_units() == 0
+  expect series.allowance() == 0.000241234311951 and unfloored.allowance() == series.allowance()
+  expect series.granted() == 0.869318064705880 and series.granted_units() == 869_318_064_705_880
+
+  outcome = series.report(series.ask().test, 0.0001)
+  expect outcome.verdict == :discovery and outcome.on_floor and outcome.warning is none
+  next = series.ask()
+  expect next.test == 8762 and next.threshold == 0.007142870649929 and not next.on_floor
+}
+
+test "SAFFRON reaches the floor sooner, and is granted the floor's higher price" {
+  var series = Series.saffron(floor: 0.0001)
+  expect run_quietly(edit series, 8760) == 15 and series.granted() == 1.743534666206483
+}
+
+test "a refund returns just the stake, and cancels the grant" {
+  var series = Series.saffron(floor: 0.01)
+  ticket = series.ask()
+  expect ticket.threshold == 0.01 and ticket.on_floor
+  expect series.allowance() == 0.017857142857136 and series.granted() == 0.012857142857136
+
+  (p_value, allowance, granted) = each(
+    (0.9, 0.017857142857136, 0.012857142857136),
+    (1.0, 0.017857142857136, 0.012857142857136),
+    (0.3, 0.025, 0.0),
+    (0.01, 0.05, 0.0),
+  )
+
+  outcome = series.report(1, p_value)
+  expect outcome.on_floor and (outcome.verdict == :discovery) == (p_value == 0.01)
+  expect series.allowance() == allowance and series.granted() == granted
+}
+
+test "a test whose stake pays for exactly the floor isn't on it" {
+  (floor, granted) = each((0.007142857142864, 0), (0.007142857142865, 1))
+  var series = Series.lord(floor: floor)
+  ticket = series.ask()
+  expect ticket.threshold == floor and ticket.on_floor == (granted > 0)
+  expect series.granted_units() == granted
+}
+
+test "the floor holds when the allowance is empty" {
+  var series = Series.lord(starting_allowance: 1e-15, floor: 0.001)
+  for _ in 0..3 { expect series.ask().threshold == 0.001 }
+  expect series.allowance_units() == 0 and series.granted() == 0.002999999999999
+}
+
+test "a new series' floor has to be from 0 to the cap" {
+  expect Series.lord().floor() == 0.0 and Series.saffron().floor() == 0.0
+  expect Series.lord(floor: 0.05).floor() == 0.05 and Series.saffron(floor: 0.5).floor() == 0.5
+  expect Series.lord(floor: each(0.050000000000001, -0.1, 0.0 / 0.0)) fails :floor
+  expect Series.saffron(floor: each(0.500000000000001, -0.1, 0.0 / 0.0)) fails :floor
+}
+
+test "a floor is rounded to the nearest unit before it's checked" {
+  expect Series.lord(floor: each(0.0499999999999996, 0.0500000000000004)).floor() == 0.05
+  expect Series.lord(floor: each(-0.49e-15, -0.0, 0.49e-15)) == Series.lord()
+  expect Series.lord(floor: each(-0.51e-15, 0.0500000000000006, F64.infinity())) fails :floor
+}
+
+test "a save keeps the floor and the grants" {
+  var series = Series.saffron(floor: 0.01)
+  _ = series.report(series.ask().test, 0.9)
+  _ = series.ask()
+  expect json.decode<Series>(json.encode(series)) == series
+  expect bytes.try_decode<Series>(bytes.encode(series)) == series
 }
