@@ -109,6 +109,12 @@ pub type Series {
   }
 
   claim every method { @plan == old @plan }
+  claim every method except [set_floor] { @floor_units == old @floor_units }
+
+  // Nothing is granted without a floor.
+  claim every method {
+    if old @floor_units == 0 { @granted_units() <= (old self).granted_units() }
+  }
 
   // A test keeps its threshold until it has a verdict.
   claim every method {
@@ -430,6 +436,15 @@ pub fn Series.floor(self) -> F64 {
   claim identical(result, F64(@floor_units) / 1e15)
 
   units.to_float(@floor_units)
+}
+
+// Raises or lowers the floor, from 0 to the cap, for the tests that are asked for afterwards.
+pub fn Series.set_floor(edit self, floor: F64) fails BadSetting {
+  claim if plan.is_valid_floor(floor, @plan.highest_threshold()) { succeeds } else { fails :floor }
+  claim if fails { identical(self, old self) } else { units.is_near(@floor_units, floor) }
+  claim identical(self, Series { ..old self, floor_units: @floor_units })
+
+  @floor_units = @plan.to_floor(floor)
 }
 
 // The risk that the floor has added, on the same scale as alpha. It's the total of the grants that

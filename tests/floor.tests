@@ -119,3 +119,62 @@ test "a save keeps the floor and the grants" {
   expect json.decode<Series>(json.encode(series)) == series
   expect bytes.try_decode<Series>(bytes.encode(series)) == series
 }
+
+// Three tests are pending, and the second was asked for under a floor of 0.02.
+pub fn floor_raised_and_lowered() -> Series {
+  var series = Series.lord()
+  expect series.ask().threshold == 0.007142857142864
+  series.set_floor(0.02)
+  expect series.ask().threshold == 0.02
+  series.set_floor(0.0)
+  expect series.ask().threshold == 0.002266047389244
+  series
+}
+
+test "a change of floor affects only later tests, even across a save" {
+  saved = floor_raised_and_lowered()
+  var series = each(
+    json.decode<Series>(json.encode(saved)),
+    bytes.try_decode<Series>(bytes.encode(saved)) else panic("refused"),
+  )
+
+  expect series.granted() == 0.016082949308747
+  first = series.report(1, 0.015)
+  expect first.verdict == :no_discovery and not first.on_floor
+  second = series.report(2, 0.015)
+  expect second.verdict == :discovery and second.on_floor
+  expect series.allowance() == 0.036674044776639 and series.granted() == 0.016082949308747
+}
+
+test "set_floor takes a floor up to the cap, and a refusal changes nothing" {
+  (new, cap, past_cap) = each(
+    (Series.lord(floor: 0.01), 0.05, 0.050000000000001),
+    (Series.saffron(floor: 0.01), 0.5, 0.500000000000001),
+  )
+
+  var series = copy new
+  _ = series.ask()
+  before = series
+  expect series.set_floor(each(past_cap, -0.1, 0.0 / 0.0)) fails :floor
+  expect series == before
+
+  series.set_floor(cap)
+  expect series.floor() == cap and series.ask().threshold == cap
+}
+
+test "a floor above warn_threshold lifts the warning about a tiny threshold, and spends nothing" {
+  var series = Series.lord()
+  for _ in 0..110 { _ = series.report(series.ask().test, 0.0) }
+  _ = run_quietly(edit series, 20_000)
+
+  for (floor, next, is_warned) in [
+    (0.0, 0.000000892950596, true),
+    (0.000001, 0.000001, true),
+    (0.0001, 0.0001, false),
+  ] {
+    series.set_floor(floor)
+    expect series.next_threshold() == next
+    expect series.warning()?.next_threshold == (if is_warned { some(next) } else { none })
+    expect series.granted_units() == 0 and series.allowance() == 0.035098890960548
+  }
+}
