@@ -70,7 +70,10 @@ fn expect_harmless(format: Format, damaged: [u8], series: Series) {
 }
 
 pub fn expect_every_bit_harmless(format: Format, series: Series) {
-  var saved = format.write(series)
+  expect_every_bit_harmless_in(format.write(series), format, series)
+}
+
+pub fn expect_every_bit_harmless_in(take saved: List<u8>, format: Format, series: Series) {
   expect format.read(saved) is some(restored) and restored == series
   for at in 0..saved.size {
     for bit in 0..8 {
@@ -103,6 +106,7 @@ data History {
   warn_at: Percent,
   warn_threshold: Percent?,
   trials: Trials,
+  floor_share: Percent?,  // Of the cap.
 }
 
 fn History.series(self) -> Series {
@@ -114,6 +118,7 @@ fn History.series(self) -> Series {
     none => Series.lord(alpha, none, warn_at, warn_threshold)
   }
 
+  series.set_floor(F64((@floor_share else 0) * (@lambda else @alpha)) / 10_000.0)
   for trial in @trials {
     number = series.ask().test
     if trial.p_value is some(p_value) { _ = series.report(number, p_value) }

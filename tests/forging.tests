@@ -10,7 +10,7 @@ type Rule = lord | saffron(Int)
 data Settings { rule: Rule, alpha: Int, starting_allowance: Int, warn_at: Int, warn_threshold: Int }
 data Plan { rule: Rule, alpha: Int, starting_allowance: Int, warn_at: Int }
 data Purse { pots: [i128; 16] }
-data Pending { threshold: Int, stake: Purse }
+data Pending { threshold: Int, stake: Purse, grant: i128 }
 
 data Raw is Json, Bytes {
   plan: Plan?,
@@ -21,7 +21,32 @@ data Raw is Json, Bytes {
   discoveries: List<Box<Int>>,  // In bytes, a Set is written like this, and a List<Int> is packed.
   spent: i128,
   forfeited: i128,
+  floor: Int,
+  granted: i128,
+  spent_grants: i128,
   checksum: Text?,
+}
+
+// The layout from before there were floors.
+data FloorlessPending { threshold: Int, stake: Purse }
+
+data Floorless is Json, Bytes {
+  plan: Plan?,
+  settings: Settings?,
+  purse: Purse,
+  test_count: Int,
+  pending: Map<Int, FloorlessPending>,
+  discoveries: List<Box<Int>>,
+  spent: i128,
+  forfeited: i128,
+  checksum: Text?,
+}
+
+// The floor and the grants, or nothing if they're all 0.
+fn Raw.floor_numbers(self) -> List<i128> {
+  var numbers: List<i128> = [@floor, @granted, @spent_grants]
+  for _, entry in @pending { numbers.push(entry.grant) }
+  if numbers.any(number => number != 0) { numbers } else { [] }
 }
 
 fn checksum_of(raw: Raw, settings: Settings) -> Text {
@@ -42,6 +67,7 @@ fn checksum_of(raw: Raw, settings: Settings) -> Text {
   numbers.push(raw.discoveries.size)
   for number in raw.discoveries { numbers.push(number.value) }
   numbers.append([raw.spent, raw.forfeited])
+  numbers.append(raw.floor_numbers())
 
   var sum: u64 = 0
   for number in numbers {
@@ -51,21 +77,34 @@ fn checksum_of(raw: Raw, settings: Settings) -> Text {
   sum.hex(16)
 }
 
-pub type Form = new_json | new_bytes | earlier_json | earlier_bytes
+// An earlier save has no checksum. A floorless one is from the version that came next.
+pub type Form =
+  | new_json
+  | new_bytes
+  | floorless_json
+  | floorless_bytes
+  | earlier_json
+  | earlier_bytes
 
-// Takes a new save's JSON that has been edited, rewrites it in this form, and reads that.
+// Takes a new save's JSON that has been edited, rewrites it in this form, and reads that. A save
+// with a floor or grants keeps those fields in every form.
 pub fn Form.read_forged(self, edited: Str) -> Series? {
   var raw = json.decode<Raw>(edited)
   settings = raw.settings else panic("not a new save")
-  Settings { rule, alpha, starting_allowance, warn_at, .. } = settings
-  plan = Plan { rule, alpha, starting_allowance, warn_at }
-  raw = match self {
-    :new_json | :new_bytes => Raw { ..raw, checksum: checksum_of(raw, settings) }
-    :earlier_json | :earlier_bytes => Raw { ..raw, plan, settings: none, checksum: none }
+  raw.checksum = checksum_of(raw, settings)
+  if self is :earlier_json | :earlier_bytes {
+    Settings { rule, alpha, starting_allowance, warn_at, .. } = settings
+    plan = Plan { rule, alpha, starting_allowance, warn_at }
+    raw = Raw { ..raw, plan, settings: none, checksum: none }
   }
 
+  if self is :new_json | :new_bytes or not raw.floor_numbers().is_empty() { return @read(raw) }
+  @read(json.decode<Floorless>(json.encode(raw)))
+}
+
+fn Form.read<T: Json + Bytes<bytes.Anywhere>>(self, save: T) -> Series? {
   match self {
-    :new_json | :earlier_json => json.try_decode<Series>(json.encode(raw))
-    :new_bytes | :earlier_bytes => bytes.try_decode<Series>(bytes.encode(raw))
+    :new_json | :floorless_json | :earlier_json => json.try_decode<Series>(json.encode(save))
+    :new_bytes | :floorless_bytes | :earlier_bytes => bytes.try_decode<Series>(bytes.encode(save))
   }
 }

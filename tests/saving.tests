@@ -3,6 +3,7 @@ import codec
 import fdr { Series }
 import json { Json }
 import ./damage { Format }
+import ./floor
 import ./forging { Form }
 
 // Test 1 is a discovery, test 2 found nothing and test 3 is pending.
@@ -72,6 +73,62 @@ test "a series that was saved with a checksum still reads" {
     == busy_series(warn_threshold: 0.00001)
 }
 
+test "with any one bit flipped, an earlier save with a checksum is refused or reads the same" {
+  series = busy_series(warn_threshold: 0.00001)
+  damage.expect_every_bit_harmless_in(copy checksummed_json.bytes, :json, series)
+  damage.expect_every_bit_harmless_in(unhex(checksummed_hex), :bytes, series)
+}
+
+test "every earlier save reads with no floor and nothing granted, and can then be given a floor" {
+  (as_json, as_hex, pending) = each(
+    (lord_json, lord_hex, 0.002266047389244),
+    (saffron_json, saffron_hex, 0.001133023694622),
+    (checksummed_json, checksummed_hex, 0.001133023694622),
+  )
+
+  var series = each(json.decode<Series>(as_json), from_hex(as_hex))
+  expect series.floor() == 0.0 and series.granted_units() == 0
+  series.set_floor(0.01)
+  ticket = series.ask()
+  expect ticket.test == 4 and ticket.threshold == 0.01 and ticket.on_floor
+  outcome = series.report(3, 0.005)
+  expect outcome.threshold == pending and not outcome.on_floor
+}
+
+test "an earlier save can't gain a floor or a grant" {
+  saved = each(lord_json, saffron_json, checksummed_json)
+  added = each(`"floor":1,`, `"granted":"1",`, `"granted":"1","spent_grants":"1",`)
+  expect json.try_decode<Series>(saved.replace(`"spent":`, "{added}\"spent\":")) is none
+}
+
+// Test 1 found nothing and test 2 is pending. Both are on the floor.
+fn granted_series() -> Series {
+  var series = Series.saffron(floor: 0.01)
+  _ = series.report(series.ask().test, 0.9)
+  _ = series.ask()
+  series
+}
+
+// The first version with floors saved these.
+const floored_json: Str = embed "golden/floored.json"
+const floored_hex: Str = embed "golden/floored.hex"
+
+test "a series that was saved with a floor and grants still reads" {
+  expect each(json.decode<Series>(floored_json), from_hex(floored_hex)) == granted_series()
+}
+
+test "with any one bit flipped, a save with grants is refused or reads as the same series" {
+  var one_pending = Series.saffron(floor: 0.01)
+  _ = one_pending.ask()
+  series = each(one_pending, floor.floor_raised_and_lowered(), granted_series())
+  damage.expect_every_bit_harmless(each(Format.all), series)
+}
+
+test "a save with a floor or grants doesn't read without its checksum" {
+  series = each(Series.lord(floor: 1e-15), floor.floor_raised_and_lowered())
+  expect each(Form.earlier_json, Form.earlier_bytes).read_forged(json.encode(series)) is none
+}
+
 data Monitor is Json, Bytes { name: Text, series: Series }
 
 test "a series inside a caller's own type reads from an earlier save, and is then protected" {
@@ -85,7 +142,8 @@ test "a series inside a caller's own type reads from an earlier save, and is the
 }
 
 // `finish` reports the oldest pending test, with a p-value in 255ths.
-type Step = start | finish(u8) | restart_from_json | restart_from_bytes
+// `set_floor` is in ten-thousandths.
+type Step = start | finish(u8) | set_floor(u8) | restart_from_json | restart_from_bytes
 
 test "a restart changes no later answer" (uses_lord: Bool, steps: List<Step>) {
   var steady = if uses_lord { Series.lord() } else { Series.saffron() }, restarted = copy steady
@@ -96,6 +154,10 @@ test "a restart changes no later answer" (uses_lord: Bool, steps: List<Step>) {
         p_value = F64(result) / 255.0
         expect restarted.report(number, p_value) == steady.report(number, p_value)
       }
+      :set_floor(level) => {
+        steady.set_floor(F64(level) / 10_000.0)
+        restarted.set_floor(F64(level) / 10_000.0)
+      }
       :restart_from_json => restarted = json.decode<Series>(json.encode(restarted))
       :restart_from_bytes => {
         restarted = bytes.try_decode<Series>(bytes.encode(restarted)) else panic("unreadable")
@@ -103,6 +165,7 @@ test "a restart changes no later answer" (uses_lord: Bool, steps: List<Step>) {
     }
 
     expect restarted.allowance_units() == steady.allowance_units()
+    expect restarted.granted_units() == steady.granted_units()
   }
 }
 
@@ -156,6 +219,73 @@ test "a saved series whose pending threshold is past the cap is refused" {
   raised = each(cap + 1, 1_000_000_000_000_000)
   forged = saved.replace("\"threshold\":{cap},", "\"threshold\":{raised},")
   expect form.read_forged(forged) is none
+}
+
+// Makes each change in the series' save, gives it a correct checksum, and reads it.
+fn forge(series: Series, changes: [(Str, Str)]) -> Series? {
+  var saved = json.encode(series)
+  for (good, bad) in changes {
+    expect saved.count(good) == 1
+    saved = saved.replace(good, bad)
+  }
+
+  each(Form.new_json, Form.new_bytes).read_forged(saved)
+}
+
+test "a saved floor can reach the cap, but not pass it" {
+  (series, cap) = each((Series.lord(), 50_000_000_000_000), (Series.saffron(), 500_000_000_000_000))
+  expect forge(series, [(`"floor":0`, "\"floor\":{cap}")])?.floor() == F64(cap) / 1e15
+  expect forge(series, [(`"floor":0`, "\"floor\":{each(cap + 1, -1)}")]) is none
+}
+
+test "a saved threshold on the floor has to agree with its stake and grant" {
+  series = floor.floor_raised_and_lowered()
+  expect forge(series, []) == series
+  forged = each(30_000_000_000_000, 20_000_000_000_001, 19_999_999_999_999)
+  expect forge(series, [(`"threshold":20000000000000`, "\"threshold\":{forged}")]) is none
+}
+
+test "a grant can't take a saved threshold past the cap" {
+  var series = Series.lord(floor: 0.05)
+  _ = series.ask()
+
+  // One unit less keeps all the rules, so nothing but the cap is wrong with one unit more.
+  change = each(-1, 1)
+  restored = forge(series, [
+    (`"threshold":50000000000000`, "\"threshold\":{50_000_000_000_000 + change}"),
+    (`"grant":"42857142857136"`, "\"grant\":\"{42_857_142_857_136 + change}\""),
+    (`"granted":"42857142857136"`, "\"granted\":\"{42_857_142_857_136 + change}\""),
+  ])
+
+  expect (restored is none) == (change > 0)
+}
+
+test "a saved series whose grants don't add up is refused" {
+  granted = `"granted":"28940092165883"`
+  spent = `"spent_grants":"12857142857136"`
+  pending = `"grant":"16082949308747"`
+  changes: List<(Str, Str)> = each(
+    [(granted, `"granted":"28940092165884"`)],
+    [(granted, `"granted":"28940092165882"`)],
+    [(granted, `"granted":"0"`)],
+    [(spent, `"spent_grants":"12857142857137"`)],
+    [(spent, `"spent_grants":"170141183460469231731687303715884105727"`)],
+    [(spent, `"spent_grants":"-1"`), (granted, `"granted":"16082949308746"`)],
+
+    // The total agrees, but the grant is more or less than the test needed.
+    [(pending, `"grant":"16082949308748"`), (granted, `"granted":"28940092165884"`)],
+    [(pending, `"grant":"0"`), (granted, `"granted":"12857142857136"`)],
+
+    // A unit has moved from a grant into the allowance.
+    [
+      (spent, `"spent_grants":"12857142857135"`),
+      (granted, `"granted":"28940092165882"`),
+      (`"4785156250000"`, `"4785156250001"`),
+    ],
+  )
+
+  expect forge(granted_series(), []) == granted_series()
+  expect forge(granted_series(), changes) is none
 }
 
 // An earlier save has no checksum, so damage can still change a test's number.
