@@ -3,7 +3,13 @@ import fdr { Series }
 import random
 
 data Trial { number: Int, is_real: Bool, p_value: F64 }
-data Tally { real_effects: Int = 0, true_alarms: Int = 0, false_alarms: Int = 0 }
+
+data Tally {
+  real_effects: Int = 0,
+  true_alarms: Int = 0,
+  false_alarms: Int = 0,
+  granted: F64 = 0.0,
+}
 
 // Runs 300 tests, in batches that are all pending at once. Each batch is reported from the smallest
 // p-value up, as a hopeful user might.
@@ -24,7 +30,7 @@ fn run(take series: Series, edit rng: random.Rng, real_share: F64, batch_size: I
     }
   }
 
-  tally
+  Tally { ..tally, granted: series.granted() }
 }
 
 test "on average at most alpha of the discoveries are false, and most real effects are found" {
@@ -43,8 +49,28 @@ test "on average at most alpha of the discoveries are false, and most real effec
   expect 2 * tallies.sum(tally => tally.true_alarms) >= tallies.sum(tally => tally.real_effects)
 }
 
-// `finish` picks a pending test, and gives it two p-values in 255ths.
-type Step = start | finish(u8, u8, u8)
+test "with a floor, false alarms average at most alpha for each discovery, plus the grants" {
+  series = each(Series.lord(alpha: 0.1, floor: 0.01), Series.saffron(alpha: 0.1, floor: 0.01))
+  real_share = each(0.0, 0.1, 0.5)
+  batch_size = each(1, 20)
+
+  var rng = random.new(2027), false_alarms = 0.0, earned = 0.0, granted = 0.0
+  for _ in 0..300 {
+    tally = run(series, edit rng, real_share, batch_size)
+    false_alarms += F64(tally.false_alarms)
+    earned += 0.1 * F64(max(tally.false_alarms + tally.true_alarms, 1))
+    granted += tally.granted
+  }
+
+  expect false_alarms <= earned + granted
+
+  // With nothing to find, alpha alone is no bound.
+  if real_share == 0.0 { expect false_alarms > earned }
+}
+
+// `finish` picks a pending test, and gives it two p-values in 255ths. `set_floor` is in
+// thousandths.
+type Step = start | finish(u8, u8, u8) | set_floor(u8)
 
 // The papers' bound on the false discovery rate assumes this of a rule.
 test "smaller p-values never lead to a lower threshold" (uses_lord: Bool, steps: List<Step>) {
@@ -53,6 +79,10 @@ test "smaller p-values never lead to a lower threshold" (uses_lord: Bool, steps:
     waiting = lucky.pending_tests()
     match step {
       :start => expect lucky.ask().threshold >= unlucky.ask().threshold
+      :set_floor(level) => {
+        lucky.set_floor(F64(level) / 1000.0)
+        unlucky.set_floor(F64(level) / 1000.0)
+      }
       :finish(pick, a, b) => if not waiting.is_empty() {
         number = waiting[pick % waiting.size]
         _ = lucky.report(number, F64(min(a, b)) / 255.0)

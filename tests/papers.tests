@@ -1,6 +1,7 @@
 // Compares the package with the published formulas, which are written out here in floats and
 // revisit the whole history for each test. They're from Zrnic, Ramdas and Jordan, "Asynchronous
-// Online Testing of Multiple Hypotheses" (2021).
+// Online Testing of Multiple Hypotheses" (2021). The floor isn't theirs, and just lifts a
+// threshold.
 import fdr { Series, Verdict }
 import random
 
@@ -23,6 +24,7 @@ data Record { threshold: F64, p_value: F64? = none }
 data History {
   alpha: F64,
   starting_allowance: F64,
+  floor: F64 = 0.0,
   tests: List<Record> = [],
 
   // For each discovery, how many tests had been started when it was reported.
@@ -40,7 +42,9 @@ fn History.spread(self, age: fn(Int) -> Int) -> F64 {
   total
 }
 
-fn History.lord_threshold(self) -> F64 { min(@spread(from => @tests.size - from), @alpha) }
+fn History.lord_threshold(self) -> F64 {
+  max(min(@spread(from => @tests.size - from), @alpha), @floor)
+}
 
 // SAFFRON's clock skips each test that's known to be a candidate.
 fn History.saffron_threshold(self, lambda: F64) -> F64 {
@@ -48,7 +52,7 @@ fn History.saffron_threshold(self, lambda: F64) -> F64 {
     @tests[from..].count(record => not (record.p_value is some(p) and p <= lambda))
   })
 
-  min((1.0 - lambda) * spread, lambda)
+  max(min((1.0 - lambda) * spread, lambda), @floor)
 }
 
 // The estimate of false alarms that SAFFRON has to keep within alpha for each discovery.
@@ -140,7 +144,7 @@ fn long_run() -> List<Step> {
 }
 
 fn expect_lord(history: History, steps: [Step]) {
-  series = Series.lord(history.alpha, history.starting_allowance)
+  series = Series.lord(history.alpha, history.starting_allowance, floor: history.floor)
   replay(series, history, steps, (past, threshold) => {
     expect (threshold - past.lord_threshold()).abs() < rounding
   })
@@ -151,6 +155,21 @@ test "LORD follows its formula" (alpha: Percent, advance: Percent, steps: List<S
 }
 
 test "LORD follows its formula over a long run" { expect_lord(new_history(5, 50), long_run()) }
+
+test "with a floor, LORD gives its formula or the floor" (floor: Percent, steps: List<Step>) {
+  expect_lord(History { ..new_history(10, 50), floor: fraction(floor) / 10.0 }, steps)
+}
+
+test "with a floor, SAFFRON gives its formula or the floor" (
+  floor: Percent,
+  results: List<Result>,
+) {
+  history = History { ..new_history(10, 50), floor: fraction(floor) / 10.0 }
+  series = Series.saffron(history.alpha, floor: history.floor)
+  replay(series, history, results.map(result => Step.run(result)), (past, threshold) => {
+    expect (threshold - past.saffron_threshold(0.5)).abs() < rounding
+  })
+}
 
 test "SAFFRON follows its formula when tests don't overlap" (
   alpha: Percent,

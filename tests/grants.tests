@@ -1,0 +1,75 @@
+// Checks the grants against a plain ledger. Beside the series runs a twin that never has a floor,
+// but is given the same discoveries and refunds, so its allowance is what no grant has touched.
+import fdr { Series }
+import json
+
+const one = 1_000_000_000_000_000
+
+type Percent = Int where 1 <= it <= 99
+type Share = Int where 0 <= it <= 100
+
+// `finish` picks a pending test, and gives it a p-value. `set_floor` gives a share of the cap.
+type Step = start | finish(u8, Share) | set_floor(Share) | remove_floor
+
+data Entry { on_floor: Bool, grant: i128, is_cancelled: Bool = false }
+
+test "grants are just what the floor costs beyond the stakes, and never reach the allowance" (
+  alpha: Percent,
+  lambda: Percent?,
+  starts_poor: Bool,
+  steps: List<Step>,
+) {
+  advance: F64? = if starts_poor { 1e-15 } else { none }
+  var series = match lambda {
+    some(cutoff) => Series.saffron(F64(alpha) / 100.0, advance, lambda: F64(cutoff) / 100.0)
+    none => Series.lord(F64(alpha) / 100.0, advance)
+  }
+
+  var twin = copy series, floor = 0, ledger = List<Entry>()
+  for step in steps {
+    waiting = series.pending_tests()
+    match step {
+      :set_floor(share) => floor = share * (lambda else alpha) * (one / 10_000)
+      :remove_floor => floor = 0
+      :start => {
+        before = twin.allowance_units()
+        paid_for = twin.ask().threshold
+        stake = before - twin.allowance_units()
+        price = (floor * 100).ceil_div(100 - (lambda else 0))
+        on_floor = paid_for < F64(floor) / 1e15
+        ledger.push(Entry { on_floor, grant: if on_floor { price - stake } else { 0 } })
+
+        next = series.next_threshold()
+        ticket = series.ask()
+        expect ticket.threshold == max(paid_for, F64(floor) / 1e15) and ticket.threshold == next
+        expect ticket.on_floor == on_floor
+      }
+      :finish(pick, result) => if not waiting.is_empty() {
+        number = waiting[pick % waiting.size]
+        p_value = F64(result) / 100.0
+        outcome = series.report(number, p_value)
+        _ = twin.report(number, if outcome.verdict == :discovery { 0.0 } else { p_value })
+        expect outcome.on_floor == ledger[number - 1].on_floor
+        ledger[number - 1].is_cancelled = lambda is some(cutoff) and result <= cutoff
+      }
+    }
+
+    if step is :set_floor(_) | :remove_floor { series.set_floor(F64(floor) / 1e15) }
+    expect series.allowance_units() == twin.allowance_units() and twin.granted_units() == 0
+    expect series.granted_units()
+      == ledger.sum(entry => if entry.is_cancelled { 0 } else { entry.grant })
+  }
+}
+
+// Here one grant is nearly 10^30 units, so a hundred pass all that a series could ever earn.
+test "even with the loosest settings, the grants are counted exactly and can be saved" {
+  loosest = 0.999999999999999
+  var series = Series.saffron(lambda: loosest, floor: loosest)
+  start = series.allowance_units()
+  for _ in 0..1000 { _ = series.ask() }
+  for number in 1..=500 { _ = series.report(number, 1.0) }
+
+  staked = start - series.allowance_units()
+  expect series.granted_units() == i128(one - 1) * one * 1000 - staked
+  expect json.decode<Series>(json.encode(series)) == series
+}
