@@ -1,5 +1,6 @@
 // Simulates a year of hourly tests, whose results each take three hours to arrive. Apart from two
-// incidents, there's nothing to find.
+// incidents, there's nothing to find. Then it shows what a floor does for a series that has been
+// quiet.
 import fdr { Series }
 import random
 
@@ -43,6 +44,31 @@ fn print_score(alarms: [Check]) {
   Console.print("  {real} true alarms, {alarms.size - real} false")
 }
 
+// A year of noise, and then six hours in which the measure is 3.5 standard deviations too high.
+fn simulate_quiet_year() -> List<Check> {
+  var rng = random.new(2)
+  List.filled_by(hours + 6, hour => {
+    is_incident = hour >= hours
+    score = rng.normal() + (if is_incident { 3.5 } else { 0.0 })
+    Check { is_incident, p_value: (score / 2.0.sqrt()).erfc() / 2.0 }
+  })
+}
+
+fn watch_quiet_year(take series: Series) {
+  var alarms = List<Check>()
+  for hour, check in simulate_quiet_year() {
+    ticket = series.ask()
+    if hour == hours {
+      Console.print("  the incident meets a threshold of {ticket.threshold.to_fixed(8)}")
+    }
+
+    if series.report(ticket.test, check.p_value).verdict == :discovery { alarms.push(check) }
+  }
+
+  print_score(alarms)
+  Console.print("  {series.granted().to_fixed(2)} granted")
+}
+
 fn main() {
   checks = simulate_year()
   Console.print("{hours} hourly tests, {checks.count(check => check.is_incident)} during incidents")
@@ -53,4 +79,10 @@ fn main() {
   print_score(monitor(Series.lord(), checks))
   Console.print("SAFFRON")
   print_score(monitor(Series.saffron(), checks))
+
+  Console.print("\nA quiet year, and then a six-hour incident of 3.5 sigma")
+  Console.print("LORD with no floor")
+  watch_quiet_year(Series.lord())
+  Console.print("LORD with a floor of 0.0001")
+  watch_quiet_year(Series.lord(floor: 0.0001))
 }

@@ -20,13 +20,18 @@ fn run(name: Str, take series: Series) {
   var restored = json.decode<Series>(saved)
   if restored.discovery_count() != (test_count - backlog) / 2 { panic("a discovery was lost") }
   if restored.pending_tests().size != backlog { panic("a pending test was lost") }
+  if restored.granted_units() != series.granted_units() { panic("a grant was lost") }
   if restored.ask() != series.ask() { panic("the restored series gives another threshold") }
 
   Console.print("{name}: {finished - started} to run, leaving {series.allowance()}")
+  Console.print("  {series.granted()} granted")
   Console.print("  {Clock.monotonic() - finished} to save and restore {saved.size} bytes")
 }
 
 fn main() {
   run("LORD", Series.lord(alpha: 0.5))
   run("SAFFRON", Series.saffron(alpha: 0.5))
+
+  // With so small an alpha, every test is on the floor.
+  run("SAFFRON with a floor", Series.saffron(alpha: 0.001, floor: 0.5))
 }
