@@ -2,6 +2,8 @@ import bytes { Bytes }
 import codec
 import fdr { Series }
 import json { Json }
+import sim
+import tasks
 import ./damage { Format }
 import ./floor
 import ./forging { Form }
@@ -286,6 +288,22 @@ test "a saved series whose grants don't add up is refused" {
 
   expect forge(granted_series(), []) == granted_series()
   expect forge(granted_series(), changes) is none
+}
+
+fn ask_a_copy(take series: Series) -> Int { series.ask().test }
+
+test "grants are counted up to the most that an i128 holds, and ask panics rather than pass it" {
+  nearly_full = i128.max_value() - 1
+  restored = forge(Series.lord(floor: 0.007142857142865), [
+    (`"granted":"0"`, "\"granted\":\"{nearly_full}\""),
+    (`"spent_grants":"0"`, "\"spent_grants\":\"{nearly_full}\""),
+  ])
+
+  var series = restored else panic("refused")
+  _ = series.report(series.ask().test, 0.9)
+  expect series.granted_units() == i128.max_value()
+  sim.allow_panics(1)
+  expect tasks.isolated(() => ask_a_copy(series)) fails tasks.StopReport { .. }
 }
 
 // An earlier save has no checksum, so damage can still change a test's number.
