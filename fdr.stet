@@ -125,6 +125,15 @@ pub type Series {
     }
   }
 
+  // It keeps its stake and its grant too, whatever happens to the floor.
+  claim every method {
+    every test: Int {
+      if (old @pending).has(test) and @pending.has(test) {
+        identical(@pending[test], (old @pending)[test])
+      }
+    }
+  }
+
 fn Pending.is_paid_for(self, chosen: Plan) -> Bool {
   if @grant == 0 { return @threshold == chosen.threshold_for(@stake.total()) }
   @threshold <= chosen.highest_threshold()
