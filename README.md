@@ -1,5 +1,5 @@
 # fdr
-A system that tests something every hour at a fixed threshold raises false alarms forever. This package sets the threshold for each test in an unending series, so that on average at most a share `alpha` of its discoveries are false. It spends from a running allowance, and refills it after discoveries, by the online rules LORD and SAFFRON.
+A system that tests something every hour at a fixed threshold raises false alarms forever. This package sets the threshold for each test in an unending series, so that on average at most a share `alpha` of its discoveries are false. It spends from a running allowance, and refills it after discoveries, by the online rules LORD and SAFFRON. An optional [floor](#the-floor) keeps a quiet series listening, and gives up that bound.
 
 Add it to a program with `stet add PATH/TO/THIS/FOLDER stats/fdr`.
 
@@ -22,20 +22,22 @@ fn main() {
 }
 ```
 
-`stet run demo/main.stet` simulates a year of hourly tests. A fixed threshold of 0.05 raises 120 true alarms and 435 false ones, LORD 110 and none, and SAFFRON 119 and 3.
+`stet run demo/main.stet` simulates a year of hourly tests. A fixed threshold of 0.05 raises 120 true alarms and 435 false ones, LORD 110 and none, and SAFFRON 119 and 3. It then shows a six-hour incident after a quiet year. LORD misses it with no floor. With a floor of 0.0001 it catches five of the six hours, and has raised one false alarm in the year.
 
 ## Calls
 | Call | What it does |
 |-|-|
 | `Series.lord(…)` | Starts a series in which every test pays its threshold, which is capped at `alpha`. |
 | `Series.saffron(…)` | Starts one in which a test pays its threshold / (1 − `lambda`), and is refunded if its p-value is at most `lambda`. Thresholds are capped at `lambda`. It usually finds more. |
-| `ask()` | Starts a test. Returns its number, its threshold and any warning. |
-| `report(test, p_value)` | Returns the final verdict, the threshold and any warning. A p-value at or below the threshold is a discovery. To abandon a test, report 1. It fails with `:unknown_test`, `:not_a_p_value` or `:already_decided(verdict)`. |
+| `ask()` | Starts a test. Returns its number, its threshold, whether it's `on_floor` and any warning. |
+| `report(test, p_value)` | Returns the final verdict, the threshold, whether the test was `on_floor` when it was asked for, and any warning. A p-value at or below the threshold is a discovery. To abandon a test, report 1. It fails with `:unknown_test`, `:not_a_p_value` or `:already_decided(verdict)`. |
 | `verdict(test)`, `threshold(test)` | Return a decided test's verdict and a pending test's threshold, or else none. |
 | `pending_tests()`, `test_count`, `discovery_count()` | Say where the series stands. |
 | `allowance()`, `allowance_units()` | Return what's left to spend, as a float or in whole units of 10⁻¹⁵. |
-| `next_threshold()` | Returns the threshold that `ask` would give now, and spends nothing. |
-| `warning()` | Returns a warning while the allowance is nearly exhausted, or the next threshold is tiny. It has the `allowance`, the `pending_count` and the `next_threshold`, which is what `ask` would give now. You can go on testing, but only a very strong result will be a discovery. |
+| `floor()`, `set_floor(floor)` | Return the floor, and raise or lower it for the tests that are asked for afterwards. A bad one fails with `:floor`, and changes nothing. |
+| `granted()`, `granted_units()` | Return the risk that the floor has added, as a float or in whole units. |
+| `next_threshold()` | Returns the threshold that `ask` would give now, floor included, and spends nothing. |
+| `warning()` | Returns a warning while the allowance is nearly exhausted, or the next threshold is tiny. It has the `allowance`, the `pending_count` and the `next_threshold`, which is what `ask` would give now. You can go on testing, but without a floor only a very strong result will be a discovery. |
 
 A test whose threshold is capped still pays what the uncapped one would have cost. That can be far more than its price, as when a batch of discoveries has just been reported.
 
@@ -46,6 +48,26 @@ A test whose threshold is capped still pays what the uncapped one would have cos
 | `warn_at` | `starting_allowance` / 20 | The series warns while its allowance is at or below this. |
 | `lambda` | 0.5 | SAFFRON's cutoff for a refund. |
 | `warn_threshold` | `alpha` / 50,000 | The series also warns while its next threshold is at or below this. After many discoveries, that comes long before the allowance is low. |
+| `floor` | 0 | No threshold is below this. It can be from 0 to the cap. |
+
+## The floor
+A series that finds nothing goes deaf. After a quiet year of hourly tests, the threshold is about 1e-8, and a six-hour incident of 3.5 sigma is caught about one time in ten. With `Series.lord(floor: 0.0001)`, it's caught 96 times in 100.
+
+**To choose a floor,** divide the false alarms a year that you can bear by your tests a year. A test of noise at the floor raises an alarm with just that chance, under either rule. These alarms are on top of those that the allowance pays for.
+
+| Tests | One false alarm in ten years | One a year | One a month |
+|-|-|-|-|
+| Daily | 0.00027 | 0.0027 | 0.032 |
+| Hourly | 0.000011 | 0.00011 | 0.0013 |
+| Each minute | 0.00000019 | 0.0000019 | 0.000022 |
+
+**What you give up.** Once anything is granted, `alpha` no longer bounds the share of false discoveries. If there's nothing to find, a series with a floor goes on raising alarms, and all of them are false. Instead, the expected number of false alarms is at most `alpha` times the expected discoveries (counting none as one), plus the expected grants.
+
+Each test takes the same stake from the allowance as it would with no floor. If that pays for less than the floor, the test is *on the floor*. It gets the floor as its threshold, and a *grant* of the floor's price less its stake. A grant pays for that test alone. It never becomes allowance, and is never paid back out of it. A discovery on the floor earns what any other does.
+
+`granted()` adds up the grants, including those of pending and abandoned tests. When SAFFRON refunds a test, the stake returns and the grant is cancelled. SAFFRON's price is the floor / (1 − `lambda`), so its grants are larger, but on noise they average about the same as LORD's.
+
+A floor above `warn_threshold` ends the warning about a tiny threshold. The warning about a low allowance still comes.
 
 ## Surviving a restart
 A new series is a new allowance, so keep one series and save it, as JSON or bytes. Save it after `ask` and before you run the test, and after `report` and before you act on the verdict. Spending from a copy or an older save voids the guarantee. This example needs `may edit ./` in your program's limits.
@@ -71,12 +93,12 @@ fn main() {
 
 Each save carries a checksum of everything in the series, so a damaged one fails to read. JSON whose spacing or order of keys has changed still reads. The checksum doesn't stop deliberate forgery, since anyone can work it out again, and it can't tell that a save is an older copy.
 
-Saves from earlier versions still read. They have no checksum, and are protected once they're saved again. Earlier versions can't read the new saves.
+Saves from earlier versions still read, with a floor of 0 and nothing granted. The oldest have no checksum, and are protected once they're saved again. Don't count on an earlier version to read a new save.
 
 If your program recorded its saved types with an earlier version, `stet check` will ask once whether old data is read as it was. It is, so give one `stet accept` all the `:same` and `OLD=NEW` words that it prints, and never `:lost`. A series can be a field of your own saved type, but not a `format.Flat` one.
 
 ## The statistics
-The rules are LORD++ (Ramdas and others, 2017) and SAFFRON (Ramdas and others, 2018), with pending tests treated as in Zrnic, Ramdas and Jordan (2021). Those papers bound the false discovery rate when the p-values of noise are valid and independent, and the timing of tests and reports doesn't depend on them. Tests on overlapping data aren't independent.
+The rules are LORD++ (Ramdas and others, 2017) and SAFFRON (Ramdas and others, 2018), with pending tests treated as in Zrnic, Ramdas and Jordan (2021). With nothing granted, those papers bound the false discovery rate when the p-values of noise are valid and independent, and the timing of tests and reports doesn't depend on them. The bound with grants needs the same, and a floor that's set before you look at a test's data. Tests on overlapping data aren't independent.
 
 Both rules spread each deposit over the tests that follow it. Here the nth test gets
 
@@ -88,19 +110,28 @@ which is about 0.45 / n^1.5. Other tools default to other sequences, so their th
 Thresholds and verdicts:
 - A test keeps the threshold that `ask` returned until it's decided, and it's a discovery exactly when its p-value is at or below that threshold.
 - No call revises a verdict. A report is accepted exactly when its test is pending and its p-value is from 0 to 1. One that's refused changes nothing, and one that's repeated is told the verdict that stands.
-- Each test takes a stake out of the allowance, and gets the highest threshold that the stake pays for, up to the cap. That the stakes follow the spending sequence is only tested. Under LORD a threshold is 0 only when the allowance is empty.
+- Each test takes a stake out of the allowance, and gets the highest threshold that the stake pays for, up to the cap, or the floor if that's higher. That the stakes follow the spending sequence is only tested. Under LORD a threshold is 0 only when the allowance is empty and there's no floor.
+- `next_threshold()` is the threshold that an `ask` right then would give.
 - No threshold passes the cap, so no p-value above the cap is a discovery. A test that's abandoned is never a discovery, and is never refunded.
 - Every test that was started is either pending or decided, and `pending_tests` lists just the pending ones, oldest first.
 
 The allowance:
 - It never goes negative, and every unit that was earned is accounted for.
 - A test is paid for in full when it's asked for. If it then finds nothing and gets no refund, the allowance stays just as it was while the test was pending.
-- The prices of all tests that are pending or weren't refunded, plus the allowance, never exceed `alpha` times the number of discoveries, or `alpha` if there are none. This is the bound that the papers' guarantees rest on.
+- The prices of all tests that are pending or weren't refunded, plus the allowance, never exceed `alpha` times the number of discoveries, or `alpha` if there are none, plus what was granted. With nothing granted, this is the bound that the papers' guarantees rest on.
 - `ask`, `report` and `warning` return a warning exactly when they leave the allowance at or below `warn_at`, or the next threshold at or below `warn_threshold`. It says how much is left, how many tests are pending, and the threshold that an `ask` right then would give.
 
+The floor:
+- No test's threshold is below the floor that was set when it was asked for.
+- A test is on the floor exactly when its stake is less than the floor's price. It's then granted just the difference, and no other test is granted anything. `ask` and `report` both say whether it was.
+- `granted_units()` rises by each grant, and falls by it only if its test is refunded.
+- No granted unit reaches the allowance. A refund returns just the stake, and a discovery earns the same on or off the floor.
+- Only `set_floor` changes the floor, and it changes nothing else. If it's refused, it changes nothing at all.
+- While the floor is 0 nothing is granted, so a series whose floor has always been 0 has no grants.
+
 Floats and units:
-- The accounts above are exact, in units of 10⁻¹⁵. The float that you're given as a threshold, and that your p-value is judged by, is within a quarter of a unit of the threshold that was paid for. `allowance()` is the units divided by 10¹⁵, in floating point.
-- A series starts under the rule that you chose, with each setting within three quarters of a unit of what you gave. Settings are accepted exactly when they're in range after that rounding, or before it for `warn_at` and `warn_threshold`.
+- The accounts above are exact, in units of 10⁻¹⁵. The float that you're given as a threshold, and that your p-value is judged by, is within a quarter of a unit of the threshold that was paid for. `allowance()`, `granted()` and `floor()` are the units divided by 10¹⁵, in floating point.
+- A series starts under the rule that you chose, with each setting within three quarters of a unit of what you gave. Settings are accepted exactly when they're in range after that rounding, or before it for `warn_at` and `warn_threshold`. The same goes for `set_floor`.
 
 Saves:
 - What's handed to the format to write has everything in the series, and passes the reader's checks and the checksum. Writing it as JSON or bytes and reading that back is only tested.
@@ -108,15 +139,16 @@ Saves:
 The proofs are about the calls on one series. They don't cover a caller who looks at the data before `ask`, or who spends from a copy or an older save.
 
 ## What's checked at run time
-- Each time that a series is read, its accounts have to add up, no test can be both pending and a discovery, and each pending threshold has to be just what its stake pays for, up to the cap. Otherwise it's refused.
+- Each time that a series is read, its accounts of the allowance and of the grants each have to add up, and no test can be both pending and a discovery. Neither the floor nor a pending threshold can pass the cap. A pending threshold has to be just what its stake pays for, up to the cap, or if it has a grant, to cost just the stake plus the grant. Otherwise the series is refused.
 - A save is also refused if its checksum, a CRC-64, is missing or doesn't match.
-- A save from an earlier version has no checksum, so damage that keeps the rules goes unnoticed, as it would in a forgery. That can change the number of tests, which ones were discoveries, `warn_at`, `alpha` before the first discovery, or `lambda` while no test is pending. A verdict could then be revised, or the share of false alarms pass the one that you chose.
-- `ask` panics if a series has already had 2⁵⁶ tests.
+- A save from before there were checksums is refused if it has a floor or a grant. But damage that keeps the rules goes unnoticed, as it would in a forgery. That can change the number of tests, which ones were discoveries, `warn_at`, `alpha` before the first discovery, or `lambda` while no test is pending. A verdict could then be revised, or the share of false alarms pass the one that you chose.
+- `ask` panics if a series has already had 2⁵⁶ tests, or if its grants would reach 2¹²⁷ units. That takes a `lambda` above 0.999999, and at least 170 million tests.
 
 ## What's only tested
 - Over a run of tests, the shares add up to the spending sequence above and the thresholds match the published formulas, within the limits in NOTES.md. Smaller p-values never lead to lower thresholds.
-- The false discovery rate stays under `alpha` in simulations. The theorem itself is the papers'.
+- In simulations, the false discovery rate stays under `alpha` with no floor, and false alarms stay within the bound above with one. The theorem itself is the papers', and doesn't cover a floor.
+- With no floor, a long run gives the very answers that it did before there were floors.
 - Settings round to the nearest unit, and `alpha` and `lambda` have the defaults above.
 - A refusal of a setting, an unknown test or a bad p-value gives the right reason, and a warning has the right text.
-- A saved series reads back and carries on the same, even if the first version of this package saved it. One from an earlier version gets the default `warn_threshold`.
+- A saved series reads back and carries on the same, even if the first version of this package saved it. One from before `warn_threshold` gets its default, and one from before floors has no floor and no grants.
 - With any one bit flipped, or with wider random damage, a save that has a checksum is refused or reads as exactly the series that was saved.
