@@ -19,14 +19,13 @@ None.
 ## Other rules
 - LORD's cap isn't in the published formula, which passes `alpha` only after more than one discovery is reported between one test and the next. A large batch can take it past 1. SAFFRON's cap is as published.
 - Whatever a test draws beyond the price of a capped threshold is lost, unless SAFFRON refunds the test.
-- When tests overlap, a SAFFRON refund returns all that the test drew. So later thresholds can be higher than the 2021 paper's formula gives, though never above its bound.
+- When tests overlap, a SAFFRON refund returns all that the test drew. So later thresholds can be higher than the 2021 paper's formula gives, though only a floor takes them above its bound.
 - A pending test never expires.
 - A series is an ordinary value. Copies of it each spend the same allowance, and can give one test number different verdicts.
 - A test's threshold and p-value aren't kept once it's decided. Its verdict is kept forever.
 - A second report of a test is refused even if its p-value is the same.
 - Settings are rounded to 15 decimal places, and one that has to be positive is refused if it rounds to 0. A negative floor that rounds to 0 is accepted as 0.
-- The default `warn_threshold` is rounded down to whole units, and a series from an earlier version's save gets it.
+- The default `warn_threshold` is rounded down to whole units, and a series that was saved before there was such a setting gets it.
 - A warning's text prints a number below 0.000001 with an exponent, as in 9.99984715e-7.
 - Stakes are rounded up to whole units, so a series that discovers nothing does run out, where the papers' formulas never would. With the default starting allowance, that takes about 760 million tests at an `alpha` of 0.05, and 60,000 at 5e-8.
 - With no floor, an empty allowance gives thresholds of 0. A p-value of exactly 0 is still a discovery then.
-- A save without a checksum is refused if it has a floor or a grant, since no version wrote one like that.

@@ -63,7 +63,7 @@ A series that finds nothing goes deaf. After a quiet year of hourly tests, the t
 
 **What you give up.** Once anything is granted, `alpha` no longer bounds the share of false discoveries. If there's nothing to find, a series with a floor goes on raising alarms, and all of them are false. Instead, the expected number of false alarms is at most `alpha` times the expected discoveries (counting none as one), plus the expected grants.
 
-Each test takes the same stake from the allowance as it would with no floor. If that pays for less than the floor, the test is *on the floor*. It gets the floor as its threshold, and a *grant* of the floor's price less its stake. A grant pays for that test alone. It never becomes allowance, and is never paid back out of it. A discovery on the floor earns what any other does.
+Each test takes its usual stake from the allowance, whatever the floor. If that pays for less than the floor, the test is *on the floor*. It gets the floor as its threshold, and a *grant* of the floor's price less its stake. A grant pays for that test alone. It never becomes allowance, and is never paid back out of it. A discovery on the floor earns what any other does.
 
 `granted()` adds up the grants, including those of pending and abandoned tests. When SAFFRON refunds a test, the stake returns and the grant is cancelled. SAFFRON's price is the floor / (1 − `lambda`), so its grants are larger, but on noise they average about the same as LORD's.
 
@@ -141,7 +141,7 @@ The proofs are about the calls on one series. They don't cover a caller who look
 ## What's checked at run time
 - Each time that a series is read, its accounts of the allowance and of the grants each have to add up, and no test can be both pending and a discovery. Neither the floor nor a pending threshold can pass the cap. A pending threshold has to be just what its stake pays for, up to the cap, or if it has a grant, to cost just the stake plus the grant. Otherwise the series is refused.
 - A save is also refused if its checksum, a CRC-64, is missing or doesn't match.
-- A save from before there were checksums is refused if it has a floor or a grant. But damage that keeps the rules goes unnoticed, as it would in a forgery. That can change the number of tests, which ones were discoveries, `warn_at`, `alpha` before the first discovery, or `lambda` while no test is pending. A verdict could then be revised, or the share of false alarms pass the one that you chose.
+- A save from before there were checksums is refused if it has a floor or a grant. With no checksum, other damage that keeps the rules goes unnoticed, as it would in a forgery. That can change the number of tests, which ones were discoveries, `warn_at`, `alpha` before the first discovery, or `lambda` while no test is pending. A verdict could then be revised, or the share of false alarms pass the one that you chose.
 - `ask` panics if a series has already had 2⁵⁶ tests, or if its grants would reach 2¹²⁷ units. That takes a `lambda` above 0.999999, and at least 170 million tests.
 
 ## What's only tested
