@@ -1,7 +1,7 @@
 # Notes
 
 ## Open questions
-None.
+- **What should cancelling a test on the floor return?** The ticket for `cancel` says that the whole price of the threshold goes back into the allowance. On the floor, part of that price was a grant, and rule 5 says that no granted unit ever reaches the allowance. Otherwise asking and cancelling over and over would make allowance out of nothing. So rule 5 is kept: just the stake goes back, and the grant is taken off `granted()`, as on a SAFFRON refund. Is that what you meant?
 
 ## Rules that must always hold
 1. My test's threshold is fixed before its result is known, and the result is judged by that threshold alone.
@@ -15,11 +15,15 @@ None.
 9. Damage to one bit of a save never changes a verdict, a threshold, a setting, the allowance or what was granted, unless an earlier version wrote that save without a checksum.
 10. No test's threshold is below the floor that was set when it was asked for.
 11. A series whose floor has always been 0 is granted nothing, and gives every answer as it did before there were floors.
+12. A cancelled test is never a discovery, and costs the allowance nothing.
+13. A series in which nothing is cancelled gives every answer as it did before there was `cancel`.
 
 ## Other rules
 - LORD's cap isn't in the published formula, which passes `alpha` only after more than one discovery is reported between one test and the next. A large batch can take it past 1. SAFFRON's cap is as published.
-- Whatever a test draws beyond the price of a capped threshold is lost, unless SAFFRON refunds the test.
+- Whatever a test draws beyond the price of a capped threshold is lost, unless SAFFRON refunds the test or it's cancelled.
 - When tests overlap, a SAFFRON refund returns all that the test drew. So later thresholds can be higher than the 2021 paper's formula gives, though only a floor takes them above its bound.
+- Cancelling a test returns all that it drew, to be spent at the same pace as a SAFFRON refund, under either rule. Tests that were asked for in the meantime keep their lower thresholds, so later ones can be higher than if it had never been asked for.
+- A cancelled test can't be told afterwards from one that found nothing.
 - A pending test never expires.
 - A series is an ordinary value. Copies of it each spend the same allowance, and can give one test number different verdicts.
 - A test's threshold and p-value aren't kept once it's decided. Its verdict is kept forever.
