@@ -28,6 +28,12 @@ test "a series with no floor gives every answer as before" {
   expect digest_of_answers(Series.saffron()) == "a8d2e806655b1335"
 }
 
+// The last version without `cancel` gave these digests.
+test "a series with a floor, in which nothing is cancelled, gives every answer as before" {
+  expect digest_of_answers(Series.lord(floor: 0.0001)) == "9893d915f5d5e0ce"
+  expect digest_of_answers(Series.saffron(floor: 0.0001)) == "a6349af34e4e36c8"
+}
+
 // Runs tests that find nothing. Returns the number of the first that was on the floor, or else 0.
 fn run_quietly(edit series: Series, count: Int) -> Int {
   var first_on_floor = 0
