@@ -39,10 +39,11 @@ Warning is Shown {
 // than the floor, so that it needed a grant.
 pub data Ticket { test: Int, threshold: F64, warning: Warning?, on_floor: Bool }
 
-// The answer to `report`. The verdict is final, and on_floor is as it was on the test's ticket.
+// The answer to `report` or `cancel`. The verdict is final, and on_floor is as it was on the test's
+// ticket.
 pub data Outcome { verdict: Verdict, threshold: F64, warning: Warning?, on_floor: Bool }
 
-// Why a report was refused. A caller that repeats a report learns the verdict that stands.
+// Why `report` or `cancel` was refused. A caller that repeats one learns the verdict that stands.
 pub type BadReport = unknown_test | already_decided(Verdict) | not_a_p_value
 
 BadReport is Shown {
@@ -67,7 +68,7 @@ pub type Series {
   pending: Map<Int, Pending>,
   discoveries: Set<Int>,
 
-  // What the allowance paid of the prices of the decided tests that weren't refunded.
+  // What the allowance paid of the prices of the decided tests that weren't refunded or cancelled.
   spent: Amount,
 
   // What those tests staked beyond their prices, because a threshold was capped or rounded down.
@@ -141,7 +142,7 @@ fn Pending.is_paid_for(self, chosen: Plan) -> Bool {
 }
 
 // The papers' estimate of the number of false alarms. It's the price of every threshold that has
-// been given out and not refunded, so a pending test counts in full.
+// been given out and not refunded or cancelled, so a pending test counts in full.
 pub spec fn Series.risk(self) -> Int {
   @spent + @spent_grants + @pending.values().sum(entry => @plan.price_of(entry.threshold))
 }
@@ -402,6 +403,26 @@ pub fn Series.report(edit self, test: Int, p_value: F64) -> Outcome fails BadRep
   Outcome { verdict, threshold, warning: @warning(), on_floor: entry.grant > 0 }
 }
 
+// Decides a pending test that was never run as no discovery, and returns all that it took from the
+// allowance. This is only for a test whose data nobody has looked at. Cancelling one because its
+// result looked dull voids the guarantee, so report that result, or abandon the test.
+pub fn Series.cancel(edit self, test: Int) -> Outcome fails BadReport {
+  if @verdict(test) is some(standing) { fail :already_decided(standing) }
+  entry = @pending.swap_remove(test) else fail :unknown_test
+
+  // On the floor, a grant paid part of the price. That never came from the allowance, and mustn't
+  // go into it.
+  @purse.put_back(entry.stake)
+  @grants -= entry.grant
+
+  Outcome {
+    verdict: :no_discovery,
+    threshold: units.to_float(entry.threshold),
+    warning: @warning(),
+    on_floor: entry.grant > 0,
+  }
+}
+
 // Returns none if the test is pending, or hasn't been started.
 pub fn Series.verdict(self, test: Int) -> Verdict? {
   // Every test that was started is either pending or decided, and never both.
@@ -457,7 +478,7 @@ pub fn Series.set_floor(edit self, floor: F64) fails BadSetting {
 }
 
 // The risk that the floor has added, on the same scale as alpha. It's the total of the grants that
-// no refund has cancelled, so those of pending and abandoned tests count in full.
+// no refund or `cancel` has taken back, so those of pending and abandoned tests count in full.
 pub fn Series.granted(self) -> F64 {
   claim identical(result, F64(@granted_units()) / 1e15)
 
