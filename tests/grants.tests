@@ -1,5 +1,6 @@
 // Checks the grants against a plain ledger. Beside the series runs a twin that never has a floor,
-// but is given the same discoveries and refunds, so its allowance is what no grant has touched.
+// but is given the same discoveries, refunds and cancels, so its allowance is what no grant has
+// touched.
 import fdr { Series }
 import json
 
@@ -8,10 +9,11 @@ const one = 1_000_000_000_000_000
 type Percent = Int where 1 <= it <= 99
 type Share = Int where 0 <= it <= 100
 
-// `finish` picks a pending test, and gives it a p-value. `set_floor` gives a share of the cap.
-type Step = start | finish(u8, Share) | set_floor(Share) | remove_floor
+// `finish` picks a pending test, and gives it a p-value. `cancel` picks one too. `set_floor` gives
+// a share of the cap.
+type Step = start | finish(u8, Share) | cancel(u8) | set_floor(Share) | remove_floor
 
-data Entry { on_floor: Bool, grant: i128, is_cancelled: Bool = false }
+data Entry { on_floor: Bool, stake: i128, grant: i128, is_cancelled: Bool = false }
 
 test "grants are just what the floor costs beyond the stakes, and never reach the allowance" (
   alpha: Percent,
@@ -37,7 +39,7 @@ test "grants are just what the floor costs beyond the stakes, and never reach th
         stake = before - twin.allowance_units()
         price = (floor * 100).ceil_div(100 - (lambda else 0))
         on_floor = paid_for < F64(floor) / 1e15
-        ledger.push(Entry { on_floor, grant: if on_floor { price - stake } else { 0 } })
+        ledger.push(Entry { on_floor, stake, grant: if on_floor { price - stake } else { 0 } })
 
         next = series.next_threshold()
         ticket = series.ask()
@@ -51,6 +53,15 @@ test "grants are just what the floor costs beyond the stakes, and never reach th
         _ = twin.report(number, if outcome.verdict == :discovery { 0.0 } else { p_value })
         expect outcome.on_floor == ledger[number - 1].on_floor
         ledger[number - 1].is_cancelled = lambda is some(cutoff) and result <= cutoff
+      }
+      :cancel(pick) => if not waiting.is_empty() {
+        number = waiting[pick % waiting.size]
+        before = series.allowance_units()
+        outcome = series.cancel(number)
+        _ = twin.cancel(number)
+        expect outcome.verdict == :no_discovery and outcome.on_floor == ledger[number - 1].on_floor
+        expect series.allowance_units() == before + ledger[number - 1].stake
+        ledger[number - 1].is_cancelled = true
       }
     }
 

@@ -97,6 +97,23 @@ test "every earlier save reads with no floor and nothing granted, and can then b
   expect outcome.threshold == pending and not outcome.on_floor
 }
 
+test "a pending test in any earlier save can be cancelled, and gets back just its stake" {
+  (as_json, as_hex, number, stake, granted) = each(
+    (lord_json, lord_hex, 3, 2_266_047_389_244, 0),
+    (saffron_json, saffron_hex, 3, 2_266_047_389_244, 0),
+    (checksummed_json, checksummed_hex, 3, 2_266_047_389_244, 0),
+    (floored_json, floored_hex, 2, 3_917_050_691_253, 12_857_142_857_136),
+  )
+
+  var series = each(json.decode<Series>(as_json), from_hex(as_hex))
+  before = series
+  outcome = series.cancel(number)
+  expect outcome.verdict == :no_discovery and outcome.threshold == before.threshold(number)
+  expect series.allowance_units() == before.allowance_units() + stake
+  expect series.granted_units() == granted
+  expect json.decode<Series>(json.encode(series)) == series
+}
+
 test "an earlier save can't gain a floor or a grant" {
   saved = each(lord_json, saffron_json, checksummed_json)
   added = each(`"floor":1,`, `"granted":"1",`, `"granted":"1","spent_grants":"1",`)
@@ -143,9 +160,9 @@ test "a series inside a caller's own type reads from an earlier save, and is the
   expect json.try_decode<Monitor>(saved.replace(`"test_count":3`, `"test_count":7`)) is none
 }
 
-// `finish` reports the oldest pending test, with a p-value in 255ths.
+// `finish` reports the oldest pending test, with a p-value in 255ths, and `cancel` cancels it.
 // `set_floor` is in ten-thousandths.
-type Step = start | finish(u8) | set_floor(u8) | restart_from_json | restart_from_bytes
+type Step = start | finish(u8) | cancel | set_floor(u8) | restart_from_json | restart_from_bytes
 
 test "a restart changes no later answer" (uses_lord: Bool, steps: List<Step>) {
   var steady = if uses_lord { Series.lord() } else { Series.saffron() }, restarted = copy steady
@@ -155,6 +172,9 @@ test "a restart changes no later answer" (uses_lord: Bool, steps: List<Step>) {
       :finish(result) => if steady.pending_tests().first() is some(number) {
         p_value = F64(result) / 255.0
         expect restarted.report(number, p_value) == steady.report(number, p_value)
+      }
+      :cancel => if steady.pending_tests().first() is some(number) {
+        expect restarted.cancel(number) == steady.cancel(number)
       }
       :set_floor(level) => {
         steady.set_floor(F64(level) / 10_000.0)

@@ -84,8 +84,8 @@ test "the next threshold stops at the cap" {
   expect series.warning()?.next_threshold == 0.05
 }
 
-// `finish` picks a pending test, and gives it a p-value in 255ths.
-type Step = start | finish(u8, u8)
+// `finish` picks a pending test, and gives it a p-value in 255ths. `cancel` picks one too.
+type Step = start | finish(u8, u8) | cancel(u8)
 
 fn threshold_if_asked(take series: Series) -> F64 { series.ask().threshold }
 
@@ -108,7 +108,8 @@ test "a warning comes exactly when the allowance or what an ask would give is lo
     warning = match step {
       :finish(pick, result) if not waiting.is_empty() =>
         series.report(waiting[pick % waiting.size], F64(result) / 255.0).warning
-      :start | :finish(_, _) => series.ask().warning
+      :cancel(pick) if not waiting.is_empty() => series.cancel(waiting[pick % waiting.size]).warning
+      :start | :finish(_, _) | :cancel(_) => series.ask().warning
     }
 
     next = threshold_if_asked(series)
