@@ -12,18 +12,30 @@ data Tally {
 }
 
 // Runs 300 tests, in batches that are all pending at once. Each batch is reported from the smallest
-// p-value up, as a hopeful user might.
-fn run(take series: Series, edit rng: random.Rng, real_share: F64, batch_size: Int) -> Tally {
+// p-value up, as a hopeful user might. With outages, half of each batch is cancelled unseen.
+fn run(
+  take series: Series,
+  edit rng: random.Rng,
+  real_share: F64,
+  batch_size: Int,
+  has_outages: Bool,
+) -> Tally {
   var tally = Tally {}
   for _ in 0..300 / batch_size {
-    var batch = List<Trial>()
+    var batch = List<Trial>(), missed = List<Int>()
     for _ in 0..batch_size {
       number = series.ask().test
+      if has_outages and rng.below(2) == 0 {
+        missed.push(number)
+        continue
+      }
+
       is_real = rng.float() < real_share
       batch.push(Trial { number, is_real, p_value: rng.float().powi(if is_real { 20 } else { 1 }) })
       if is_real { tally.real_effects += 1 }
     }
 
+    for number in missed { _ = series.cancel(number) }
     for trial in batch.sorted_by(trial => trial.p_value) {
       if series.report(trial.number, trial.p_value).verdict == :no_discovery { continue }
       if trial.is_real { tally.true_alarms += 1 } else { tally.false_alarms += 1 }
@@ -37,9 +49,10 @@ test "on average at most alpha of the discoveries are false, and most real effec
   series = each(Series.lord(alpha: 0.1), Series.saffron(alpha: 0.1))
   real_share = each(0.0, 0.1, 0.5)
   batch_size = each(1, 20)
+  has_outages = each(false, true)
 
   var rng = random.new(2027)
-  tallies = List.filled_by(300, _ => run(series, edit rng, real_share, batch_size))
+  tallies = List.filled_by(300, _ => run(series, edit rng, real_share, batch_size, has_outages))
   var false_shares = 0.0
   for tally in tallies {
     false_shares += F64(tally.false_alarms) / F64(max(tally.false_alarms + tally.true_alarms, 1))
@@ -53,10 +66,11 @@ test "with a floor, false alarms average at most alpha for each discovery, plus 
   series = each(Series.lord(alpha: 0.1, floor: 0.01), Series.saffron(alpha: 0.1, floor: 0.01))
   real_share = each(0.0, 0.1, 0.5)
   batch_size = each(1, 20)
+  has_outages = each(false, true)
 
   var rng = random.new(2027), false_alarms = 0.0, earned = 0.0, granted = 0.0
   for _ in 0..300 {
-    tally = run(series, edit rng, real_share, batch_size)
+    tally = run(series, edit rng, real_share, batch_size, has_outages)
     false_alarms += F64(tally.false_alarms)
     earned += 0.1 * F64(max(tally.false_alarms + tally.true_alarms, 1))
     granted += tally.granted
@@ -68,9 +82,9 @@ test "with a floor, false alarms average at most alpha for each discovery, plus 
   if real_share == 0.0 { expect false_alarms > earned }
 }
 
-// `finish` picks a pending test, and gives it two p-values in 255ths. `set_floor` is in
-// thousandths.
-type Step = start | finish(u8, u8, u8) | set_floor(u8)
+// `finish` picks a pending test, and gives it two p-values in 255ths. `cancel` picks one too.
+// `set_floor` is in thousandths.
+type Step = start | finish(u8, u8, u8) | cancel(u8) | set_floor(u8)
 
 // The papers' bound on the false discovery rate assumes this of a rule.
 test "smaller p-values never lead to a lower threshold" (uses_lord: Bool, steps: List<Step>) {
@@ -87,6 +101,11 @@ test "smaller p-values never lead to a lower threshold" (uses_lord: Bool, steps:
         number = waiting[pick % waiting.size]
         _ = lucky.report(number, F64(min(a, b)) / 255.0)
         _ = unlucky.report(number, F64(max(a, b)) / 255.0)
+      }
+      :cancel(pick) => if not waiting.is_empty() {
+        number = waiting[pick % waiting.size]
+        _ = lucky.cancel(number)
+        _ = unlucky.cancel(number)
       }
     }
   }

@@ -1,7 +1,7 @@
 // Compares the package with the published formulas, which are written out here in floats and
 // revisit the whole history for each test. They're from Zrnic, Ramdas and Jordan, "Asynchronous
 // Online Testing of Multiple Hypotheses" (2021). The floor isn't theirs, and just lifts a
-// threshold.
+// threshold. Nor is cancelling, which both rules count as SAFFRON does a refund.
 import fdr { Series, Verdict }
 import random
 
@@ -19,12 +19,13 @@ fn gamma(n: Int) -> F64 {
   total
 }
 
-data Record { threshold: F64, p_value: F64? = none }
+data Record { threshold: F64, p_value: F64? = none, is_cancelled: Bool = false }
 
 data History {
   alpha: F64,
   starting_allowance: F64,
   floor: F64 = 0.0,
+  cancels: Bool = false,  // Whether the user cancels tests, in place of abandoning them.
   tests: List<Record> = [],
 
   // For each discovery, how many tests had been started when it was reported.
@@ -42,14 +43,16 @@ fn History.spread(self, age: fn(Int) -> Int) -> F64 {
   total
 }
 
+// LORD's clock skips each test that was cancelled.
 fn History.lord_threshold(self) -> F64 {
-  max(min(@spread(from => @tests.size - from), @alpha), @floor)
+  spread = @spread(from => @tests[from..].count(record => not record.is_cancelled))
+  max(min(spread, @alpha), @floor)
 }
 
-// SAFFRON's clock skips each test that's known to be a candidate.
+// SAFFRON's clock also skips each test that's known to be a candidate.
 fn History.saffron_threshold(self, lambda: F64) -> F64 {
   spread = @spread(from => {
-    @tests[from..].count(record => not (record.p_value is some(p) and p <= lambda))
+    @tests[from..].count(record => not record.is_cancelled and (record.p_value else 1.0) > lambda)
   })
 
   max(min((1.0 - lambda) * spread, lambda), @floor)
@@ -59,6 +62,7 @@ fn History.saffron_threshold(self, lambda: F64) -> F64 {
 fn History.saffron_risk(self, lambda: F64) -> F64 {
   var total = 0.0
   for record in @tests {
+    if record.is_cancelled { continue }
     if (record.p_value else 1.0) > lambda { total += record.threshold / (1.0 - lambda) }
   }
 
@@ -119,7 +123,15 @@ fn replay(take series: Series, take history: History, steps: [Step], check: fn(H
     }
 
     history.record(number, result.p_value)
-    expect series.report(number, result.p_value).verdict == history.verdict(number)
+    is_cancelled = history.cancels and result == :abandoned
+    history.tests[number - 1].is_cancelled = is_cancelled
+    outcome = if is_cancelled {
+      series.cancel(number)
+    } else {
+      series.report(number, result.p_value)
+    }
+
+    expect outcome.verdict == history.verdict(number)
     expect series.pending_tests() == history.pending()
     for earlier in 0..=history.tests.size + 1 {
       expect series.verdict(earlier) == history.verdict(earlier)
@@ -207,4 +219,48 @@ test "with overlapping tests, SAFFRON gives at least its formula and keeps its b
 
 test "SAFFRON gives at least its formula and keeps its bound over a long run" {
   expect_saffron(new_history(5, 50), 0.5, long_run())
+}
+
+test "when tests don't overlap, both rules follow their formulas past cancelled tests" (
+  alpha: Percent,
+  advance: Percent,
+  results: List<Result>,
+) {
+  history = History { ..new_history(alpha, advance), cancels: true }
+  steps = results.map(result => Step.run(result))
+  expect_lord(history, steps)
+
+  series = Series.saffron(history.alpha, history.starting_allowance)
+  replay(series, history, steps, (past, threshold) => {
+    expect (threshold - past.saffron_threshold(0.5)).abs() < rounding
+  })
+}
+
+// A late cancel returns the whole stake, as a late refund does.
+fn expect_bounds_with_cancels(plain: History, steps: [Step]) {
+  history = History { ..plain, cancels: true }
+  expect_saffron(history, 0.5, steps)
+
+  series = Series.lord(history.alpha, history.starting_allowance)
+  replay(series, history, steps, (past, threshold) => {
+    expect threshold > past.lord_threshold() - rounding
+    var risk = threshold
+    for record in past.tests {
+      if not record.is_cancelled { risk += record.threshold }
+    }
+
+    expect risk <= past.alpha * F64(max(past.discovered_at.size, 1))
+  })
+}
+
+test "with late cancels, both rules give at least their formulas and keep their bounds" (
+  alpha: Percent,
+  advance: Percent,
+  steps: List<Step>,
+) {
+  expect_bounds_with_cancels(new_history(alpha, advance), steps)
+}
+
+test "with late cancels, both rules keep to those limits over a long run" {
+  expect_bounds_with_cancels(new_history(5, 50), long_run())
 }
