@@ -28,10 +28,30 @@ fn run(name: Str, take series: Series) {
   Console.print("  {Clock.monotonic() - finished} to save and restore {saved.size} bytes")
 }
 
+// No data ever arrives, so every test is cancelled, the oldest first.
+fn run_outage(name: Str, take series: Series) {
+  allowance = series.allowance_units()
+  next = series.next_threshold()
+  started = Clock.monotonic()
+  for number in 1..=test_count + backlog {
+    if number <= test_count { _ = series.ask() }
+    if number > backlog { _ = series.cancel(number - backlog) }
+  }
+
+  if series.allowance_units() != allowance { panic("the outage changed the allowance") }
+  if series.next_threshold() != next { panic("the outage changed the next threshold") }
+  if series.granted_units() != 0 { panic("a cancelled test kept its grant") }
+  if not series.pending_tests().is_empty() { panic("a cancelled test is still pending") }
+  Console.print("{name}: {Clock.monotonic() - started} to run, leaving {series.allowance()}")
+}
+
 fn main() {
   run("LORD", Series.lord(alpha: 0.5))
   run("SAFFRON", Series.saffron(alpha: 0.5))
 
   // With so small an alpha, every test is on the floor.
   run("SAFFRON with a floor", Series.saffron(alpha: 0.001, floor: 0.5))
+
+  run_outage("LORD in an outage", Series.lord())
+  run_outage("SAFFRON with a floor in an outage", Series.saffron(floor: 0.0001))
 }
