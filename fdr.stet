@@ -271,6 +271,7 @@ pub fn Series.ask(edit self) -> Ticket {
   // It stakes its share of the allowance, and gets at least the highest threshold that the stake
   // pays for.
   claim @pending[result.test].stake.is_share_of(old @purse)
+  claim (old @purse).is_sum_of(@purse, @pending[result.test].stake)
   claim {
     given = @pending[result.test].threshold
     paid = (old self).allowance_units() - @allowance_units()
@@ -407,6 +408,35 @@ pub fn Series.report(edit self, test: Int, p_value: F64) -> Outcome fails BadRep
 // allowance. This is only for a test whose data nobody has looked at. Cancelling one because its
 // result looked dull voids the guarantee, so report that result, or abandon the test.
 pub fn Series.cancel(edit self, test: Int) -> Outcome fails BadReport {
+  claim succeeds == ((old self).threshold(test) is not none)
+  claim if fails { identical(self, old self) }
+  claim if (old self).verdict(test) is some(standing) { fails :already_decided(standing) }
+  claim if not 1 <= test <= old @test_count { fails :unknown_test }
+
+  claim if succeeds {
+    result.verdict == :no_discovery
+      and @verdict(test) == :no_discovery
+      and identical(some(result.threshold), (old self).threshold(test))
+      and result.on_floor == ((old @pending)[test].grant > 0)
+      and identical(result.warning, @warning())
+      and @pending.size == (old @pending).size - 1
+  }
+
+  // It earns nothing, its number stays used, and no other test is decided.
+  claim identical(self, Series { ..old self, purse: @purse, pending: @pending, grants: @grants })
+  claim every other: Int {
+    other == test or @verdict(other) == (old self).verdict(other)
+  }
+
+  // The whole stake returns to the pots that it came from. The grant and the risk are taken back.
+  claim if succeeds {
+    was = (old @pending)[test]
+    @purse.is_sum_of(old @purse, was.stake)
+      and @allowance_units() == (old self).allowance_units() + was.stake.total()
+      and @granted_units() == (old self).granted_units() - was.grant
+      and @risk() == (old self).risk() - @plan.price_of(was.threshold)
+  }
+
   if @verdict(test) is some(standing) { fail :already_decided(standing) }
   entry = @pending.swap_remove(test) else fail :unknown_test
 

@@ -88,6 +88,10 @@ pub fn Purse.draw(edit self) -> Purse {
   drawn
 }
 
+pub spec fn Purse.is_sum_of(self, a: Purse, b: Purse) -> Bool {
+  every pot in 0..pot_count { @pots[pot] == a.pots[pot] + b.pots[pot] }
+}
+
 // Returns what was drawn to the pots that it came from.
 pub fn Purse.put_back(edit self, drawn: Purse) {
   proved require @total() + drawn.total() <= most

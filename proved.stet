@@ -1,0 +1,15 @@
+// Rules about several calls, in a user's terms.
+import ./fdr { Series }
+
+// Asking for a test and cancelling it neither costs nor gains anything, whatever the rule, the cap
+// or the floor. So no number of them can drain the allowance, or make any out of grants.
+pub fn cancelling_undoes_asking(take series: Series) -> Bool {
+  claim succeeds and result
+
+  before = series
+  _ = series.cancel(series.ask().test)
+  series.allowance_units() == before.allowance_units()
+    and series.granted_units() == before.granted_units()
+    and series.next_threshold() == before.next_threshold()
+    and series.discovery_count() == before.discovery_count()
+}
