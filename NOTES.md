@@ -22,7 +22,7 @@
 - LORD's cap isn't in the published formula, which passes `alpha` only after more than one discovery is reported between one test and the next. A large batch can take it past 1. SAFFRON's cap is as published.
 - Whatever a test draws beyond the price of a capped threshold is lost, unless SAFFRON refunds the test or it's cancelled.
 - When tests overlap, a SAFFRON refund returns all that the test drew. So later thresholds can be higher than the 2021 paper's formula gives, though only a floor takes them above its bound.
-- Cancelling a test returns all that it drew, to be spent at the same pace as a SAFFRON refund, under either rule. Tests that were asked for in the meantime keep their lower thresholds, so later ones can be higher than if it had never been asked for.
+- Tests that were asked for while a cancelled one was pending drew less because of it. So later thresholds can be higher than if it had never been asked for, under either rule.
 - A cancelled test can't be told afterwards from one that found nothing.
 - A pending test never expires.
 - A series is an ordinary value. Copies of it each spend the same allowance, and can give one test number different verdicts.

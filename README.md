@@ -30,7 +30,8 @@ fn main() {
 | `Series.lord(…)` | Starts a series in which every test pays its threshold, which is capped at `alpha`. |
 | `Series.saffron(…)` | Starts one in which a test pays its threshold / (1 − `lambda`), and is refunded if its p-value is at most `lambda`. Thresholds are capped at `lambda`. It usually finds more. |
 | `ask()` | Starts a test. Returns its number, its threshold, whether it's `on_floor` and any warning. |
-| `report(test, p_value)` | Returns the final verdict, the threshold, whether the test was `on_floor` when it was asked for, and any warning. A p-value at or below the threshold is a discovery. To abandon a test, report 1. It fails with `:unknown_test`, `:not_a_p_value` or `:already_decided(verdict)`. |
+| `report(test, p_value)` | Returns the final verdict, the threshold, whether the test was `on_floor` when it was asked for, and any warning. A p-value at or below the threshold is a discovery. To abandon a test at its full price, report 1. It fails with `:unknown_test`, `:not_a_p_value` or `:already_decided(verdict)`. |
+| `cancel(test)` | Decides a test that was [never run](#cancel-or-abandon) as no discovery, and returns all that it took from the allowance. It answers as `report` does, and fails with `:unknown_test` or `:already_decided(verdict)`. |
 | `verdict(test)`, `threshold(test)` | Return a decided test's verdict and a pending test's threshold, or else none. |
 | `pending_tests()`, `test_count`, `discovery_count()` | Say where the series stands. |
 | `allowance()`, `allowance_units()` | Return what's left to spend, as a float or in whole units of 10⁻¹⁵. |
@@ -50,6 +51,17 @@ A test whose threshold is capped still pays what the uncapped one would have cos
 | `warn_threshold` | `alpha` / 50,000 | The series also warns while its next threshold is at or below this. After many discoveries, that comes long before the allowance is low. |
 | `floor` | 0 | No threshold is below this. It can be from 0 to the cap. |
 
+## Cancel or abandon
+**Cancel a test only if nobody has looked at its data,** as when the data never arrived. No risk was taken, so `cancel(test)` returns all that the test took from the allowance, even what it paid beyond the price of a capped threshold. Later tests draw on that at the same pace as on a SAFFRON refund. Under LORD, twelve missed tests just after a first discovery take the next threshold from 0.011 to 0.00045, and cancelling them brings it back to 0.011.
+
+**Abandon it,** by `report(test, 1.0)`, if anyone has seen any of its data and you have no p-value to report. That costs its full price, and is always safe. So abandon a test whenever you aren't sure, as after a crash that may have come while it ran.
+
+**Cancelling a test because its result looked dull voids the guarantee, and the package can't tell the difference.** The same goes for a program that drops dull data before you see it.
+
+Either way, the test is decided as no discovery and earns nothing. It still counts in `test_count`, its number isn't used again, and other pending tests keep their thresholds. If a cancelled test's data turns up after all, `ask` for a new test before you look at it.
+
+Cancelling a test [on the floor](#the-floor) returns just its stake, which is less than its price. A grant paid the rest, and that comes off `granted()` and doesn't become allowance.
+
 ## The floor
 A series that finds nothing goes deaf. After a quiet year of hourly tests, the threshold is about 1e-8, and a six-hour incident of 3.5 sigma is caught about one time in ten. With `Series.lord(floor: 0.0001)`, it's caught 96 times in 100.
 
@@ -65,7 +77,7 @@ A series that finds nothing goes deaf. After a quiet year of hourly tests, the t
 
 Each test takes its usual stake from the allowance, whatever the floor. If that pays for less than the floor, the test is *on the floor*. It gets the floor as its threshold, and a *grant* of the floor's price less its stake. A grant pays for that test alone. It never becomes allowance, and is never paid back out of it. A discovery on the floor earns what any other does.
 
-`granted()` adds up the grants, including those of pending and abandoned tests. When SAFFRON refunds a test, the stake returns and the grant is cancelled. SAFFRON's price is the floor / (1 − `lambda`), so its grants are larger, but on noise they average about the same as LORD's.
+`granted()` adds up the grants, including those of pending and abandoned tests. When SAFFRON refunds a test, or you cancel one, the stake returns and the grant is taken back. SAFFRON's price is the floor / (1 − `lambda`), so its grants are larger, but on noise they average about the same as LORD's.
 
 A floor above `warn_threshold` ends the warning about a tiny threshold. The warning about a low allowance still comes.
 
@@ -98,17 +110,17 @@ Saves from earlier versions still read, with a floor of 0 and nothing granted. T
 If your program recorded its saved types with an earlier version, `stet check` will ask once whether old data is read as it was. It is, so give one `stet accept` all the `:same` and `OLD=NEW` words that it prints, and never `:lost`. A series can be a field of your own saved type, but not a `format.Flat` one.
 
 ## The statistics
-The rules are LORD++ (Ramdas and others, 2017) and SAFFRON (Ramdas and others, 2018), with pending tests treated as in Zrnic, Ramdas and Jordan (2021). With nothing granted, those papers bound the false discovery rate when the p-values of noise are valid and independent, and the timing of tests and reports doesn't depend on them. The bound with grants needs the same, and a floor that's set before you look at a test's data. Tests on overlapping data aren't independent.
+The rules are LORD++ (Ramdas and others, 2017) and SAFFRON (Ramdas and others, 2018), with pending tests treated as in Zrnic, Ramdas and Jordan (2021). With nothing granted, those papers bound the false discovery rate when the p-values of noise are valid and independent, and the timing of tests and reports doesn't depend on them. The bound with grants needs the same, and a floor that's set before you look at a test's data. Which tests you cancel, and when, mustn't depend on the p-values either. Tests on overlapping data aren't independent.
 
 Both rules spread each deposit over the tests that follow it. Here the nth test gets
 
     γ(n) = Σ w·r·(1 − r)^(n − 1)   over k = 0 to 15, where r = 2^−(2k + 1) and w = 2^−min(k + 1, 15)
 
-which is about 0.45 / n^1.5. Other tools default to other sequences, so their thresholds differ. This one lets `ask` and `report` take constant time, about 0.2 µs for the pair. Memory grows only with pending tests and discoveries.
+which is about 0.45 / n^1.5. Other tools default to other sequences, so their thresholds differ. This one lets `ask`, `report` and `cancel` take constant time, about 0.2 µs for an `ask` and either of the others. Memory grows only with pending tests and discoveries.
 
 ## What's proved
 Thresholds and verdicts:
-- A test keeps the threshold that `ask` returned until it's decided, and it's a discovery exactly when its p-value is at or below that threshold.
+- A test keeps the threshold that `ask` returned until it's decided. One that's reported is a discovery exactly when its p-value is at or below that threshold.
 - No call revises a verdict. A report is accepted exactly when its test is pending and its p-value is from 0 to 1. One that's refused changes nothing, and one that's repeated is told the verdict that stands.
 - Each test takes a stake out of the allowance, and gets the highest threshold that the stake pays for, up to the cap, or the floor if that's higher. That the stakes follow the spending sequence is only tested. Under LORD a threshold is 0 only when the allowance is empty and there's no floor.
 - `next_threshold()` is the threshold that an `ask` right then would give.
@@ -117,15 +129,20 @@ Thresholds and verdicts:
 
 The allowance:
 - It never goes negative, and every unit that was earned is accounted for.
-- A test is paid for in full when it's asked for. If it then finds nothing and gets no refund, the allowance stays just as it was while the test was pending.
-- The prices of all tests that are pending or weren't refunded, plus the allowance, never exceed `alpha` times the number of discoveries, or `alpha` if there are none, plus what was granted. With nothing granted, this is the bound that the papers' guarantees rest on.
-- `ask`, `report` and `warning` return a warning exactly when they leave the allowance at or below `warn_at`, or the next threshold at or below `warn_threshold`. It says how much is left, how many tests are pending, and the threshold that an `ask` right then would give.
+- A test is paid for in full when it's asked for. If its report then finds nothing and gets no refund, the allowance stays just as it was while the test was pending.
+- The prices of all tests that weren't refunded or cancelled, including pending ones, plus the allowance, never exceed `alpha` times the number of discoveries, or `alpha` if there are none, plus what was granted. With nothing granted, this is the bound that the papers' guarantees rest on.
+- `ask`, `report`, `cancel` and `warning` return a warning exactly when they leave the allowance at or below `warn_at`, or the next threshold at or below `warn_threshold`. It says how much is left, how many tests are pending, and the threshold that an `ask` right then would give.
+
+Cancelling:
+- `cancel` is accepted exactly when its test is pending. Otherwise it changes nothing, and says that the test is unknown or gives the verdict that stands.
+- A cancelled test is never a discovery, and earns nothing. Its answer has its own threshold, `test_count` stays the same, and no other test is decided.
+- The allowance gets back exactly what the test took from it, and any grant is taken back. So a test that's asked for and then cancelled at once leaves the allowance, the grants and the next threshold just as they were.
 
 The floor:
 - No test's threshold is below the floor that was set when it was asked for.
-- A test is on the floor exactly when its stake is less than the floor's price. It's then granted just the difference, and no other test is granted anything. `ask` and `report` both say whether it was.
-- `granted_units()` rises by each grant, and falls by it only if its test is refunded.
-- No granted unit reaches the allowance. A refund returns just the stake, and a discovery earns the same on or off the floor.
+- A test is on the floor exactly when its stake is less than the floor's price. It's then granted just the difference, and no other test is granted anything. `ask`, `report` and `cancel` all say whether it was.
+- `granted_units()` rises by each grant, and falls by it only if its test is refunded or cancelled.
+- No granted unit reaches the allowance. A refund or a cancel returns just the stake, and a discovery earns the same on or off the floor.
 - Only `set_floor` changes the floor, and it changes nothing else. If it's refused, it changes nothing at all.
 - While the floor is 0 nothing is granted, so a series whose floor has always been 0 has no grants.
 
@@ -136,7 +153,7 @@ Floats and units:
 Saves:
 - What's handed to the format to write has everything in the series, and passes the reader's checks and the checksum. Writing it as JSON or bytes and reading that back is only tested.
 
-The proofs are about the calls on one series. They don't cover a caller who looks at the data before `ask`, or who spends from a copy or an older save.
+The proofs are about the calls on one series. They don't cover a caller who looks at the data before `ask` or `cancel`, or who spends from a copy or an older save.
 
 ## What's checked at run time
 - Each time that a series is read, its accounts of the allowance and of the grants each have to add up, and no test can be both pending and a discovery. Neither the floor nor a pending threshold can pass the cap. A pending threshold has to be just what its stake pays for, up to the cap, or if it has a grant, to cost just the stake plus the grant. Otherwise the series is refused.
@@ -146,9 +163,9 @@ The proofs are about the calls on one series. They don't cover a caller who look
 
 ## What's only tested
 - Over a run of tests, the shares add up to the spending sequence above and the thresholds match the published formulas, within the limits in NOTES.md. Smaller p-values never lead to lower thresholds.
-- In simulations, the false discovery rate stays under `alpha` with no floor, and false alarms stay within the bound above with one. The theorem itself is the papers', and doesn't cover a floor.
-- With no floor, a long run gives the very answers that it did before there were floors.
+- In simulations, the false discovery rate stays under `alpha` with no floor, and false alarms stay within the bound above with one, even when half of the tests are cancelled unseen. The theorem itself is the papers', and doesn't cover a floor or cancelling.
+- With no floor, a long run gives the very answers that it did before there were floors. With a floor and nothing cancelled, it gives those that it did before there was `cancel`.
 - Settings round to the nearest unit, and `alpha` and `lambda` have the defaults above.
 - A refusal of a setting, an unknown test or a bad p-value gives the right reason, and a warning has the right text.
-- A saved series reads back and carries on the same, even if the first version of this package saved it. One from before `warn_threshold` gets its default, and one from before floors has no floor and no grants.
+- A saved series reads back and carries on the same, even if the first version of this package saved it, and its pending tests can be cancelled. One from before `warn_threshold` gets its default, and one from before floors has no floor and no grants.
 - With any one bit flipped, or with wider random damage, a save that has a checksum is refused or reads as exactly the series that was saved.
