@@ -119,23 +119,28 @@ Both rules spread each deposit over the tests that follow it. Here the nth test 
 which is about 0.45 / n^1.5. Other tools default to other sequences, so their thresholds differ. This one lets `ask`, `report` and `cancel` take constant time, about 0.2 µs for an `ask` and either of the others. Memory grows only with pending tests and discoveries.
 
 ## What's proved
+The proofs cover the verdicts and the accounts of one series. They don't cover the share of false alarms itself, which rests on [the papers](#the-statistics) and is only tested here. Nor do they cover a caller who looks at the data before `ask` or `cancel`, or who carries on from a copy or an older save, where a verdict can change.
+
+A test's *stake* is what it takes from the allowance. Its *price* is what its threshold costs: the threshold itself under LORD, and the threshold / (1 − `lambda`) under SAFFRON. The *cap* is `alpha` under LORD, and `lambda` under SAFFRON.
+
 Thresholds and verdicts:
 - A test keeps the threshold that `ask` returned until it's decided. One that's reported is a discovery exactly when its p-value is at or below that threshold.
 - No call revises a verdict. A report is accepted exactly when its test is pending and its p-value is from 0 to 1. One that's refused changes nothing, and one that's repeated is told the verdict that stands.
-- Each test takes a stake out of the allowance, and gets the highest threshold that the stake pays for, up to the cap, or the floor if that's higher. That the stakes follow the spending sequence is only tested. Under LORD a threshold is 0 only when the allowance is empty and there's no floor.
+- Each test gets the highest threshold that its stake pays for, up to the cap, or the floor if that's higher. That the stakes follow the spending sequence is only tested.
+- Under LORD a threshold is 0 only when the allowance is empty and there's no floor.
 - `next_threshold()` is the threshold that an `ask` right then would give.
 - No threshold passes the cap, so no p-value above the cap is a discovery. A test that's abandoned is never a discovery, and is never refunded.
 - Every test that was started is either pending or decided, and `pending_tests` lists just the pending ones, oldest first.
 
 The allowance:
-- It never goes negative, and every unit that was earned is accounted for.
-- A test is paid for in full when it's asked for. If its report then finds nothing and gets no refund, the allowance stays just as it was while the test was pending.
-- The prices of all tests that weren't refunded or cancelled, including pending ones, plus the allowance, never exceed `alpha` times the number of discoveries, or `alpha` if there are none, plus what was granted. With nothing granted, this is the bound that the papers' guarantees rest on.
+- It never goes negative. Every unit that was earned is still in it, is staked on a pending test, was spent, or was lost because a stake was more than its test's price.
+- A test is paid for in full when it's asked for, by its stake and any grant. A report never takes any more, and only a discovery, a refund or a cancel adds to the allowance.
+- Add up the allowance and the prices of all tests that weren't refunded or cancelled, including pending ones. That's never more than `alpha` for each discovery (counting none as one), plus what was granted. With nothing granted, this is the bound that the papers' guarantees rest on.
 - `ask`, `report`, `cancel` and `warning` return a warning exactly when they leave the allowance at or below `warn_at`, or the next threshold at or below `warn_threshold`. It says how much is left, how many tests are pending, and the threshold that an `ask` right then would give.
 
 Cancelling:
 - `cancel` is accepted exactly when its test is pending. Otherwise it changes nothing, and says that the test is unknown or gives the verdict that stands.
-- A cancelled test is never a discovery, and earns nothing. Its answer has its own threshold, `test_count` stays the same, and no other test is decided.
+- A cancelled test is never a discovery, and earns nothing. The answer gives that test's threshold, `test_count` stays the same, and no other test is decided.
 - The allowance gets back exactly what the test took from it, and any grant is taken back. So a test that's asked for and then cancelled at once leaves the allowance, the grants and the next threshold just as they were.
 
 The floor:
@@ -151,9 +156,7 @@ Floats and units:
 - A series starts under the rule that you chose, with each setting within three quarters of a unit of what you gave. Settings are accepted exactly when they're in range after that rounding, or before it for `warn_at` and `warn_threshold`. The same goes for `set_floor`.
 
 Saves:
-- What's handed to the format to write has everything in the series, and passes the reader's checks and the checksum. Writing it as JSON or bytes and reading that back is only tested.
-
-The proofs are about the calls on one series. They don't cover a caller who looks at the data before `ask` or `cancel`, or who spends from a copy or an older save.
+- A save is given everything in the series, and if it comes back unchanged, it passes the checks on reading. Writing and parsing the JSON or bytes is only tested. So are noticing damage, and reading an earlier version's saves.
 
 ## What's checked at run time
 - Each time that a series is read, its accounts of the allowance and of the grants each have to add up, and no test can be both pending and a discovery. Neither the floor nor a pending threshold can pass the cap. A pending threshold has to be just what its stake pays for, up to the cap, or if it has a grant, to cost just the stake plus the grant. Otherwise the series is refused.
@@ -165,7 +168,7 @@ The proofs are about the calls on one series. They don't cover a caller who look
 - Over a run of tests, the shares add up to the spending sequence above and the thresholds match the published formulas, within the limits in NOTES.md. Smaller p-values never lead to lower thresholds.
 - In simulations, the false discovery rate stays under `alpha` with no floor, and false alarms stay within the bound above with one, even when half of the tests are cancelled unseen. The theorem itself is the papers', and doesn't cover a floor or cancelling.
 - With no floor, a long run gives the very answers that it did before there were floors. With a floor and nothing cancelled, it gives those that it did before there was `cancel`.
-- Settings round to the nearest unit, and `alpha` and `lambda` have the defaults above.
+- Settings round to the nearest unit, and `alpha`, `lambda` and `floor` have the defaults above.
 - A refusal of a setting, an unknown test or a bad p-value gives the right reason, and a warning has the right text.
 - A saved series reads back and carries on the same, even if the first version of this package saved it, and its pending tests can be cancelled. One from before `warn_threshold` gets its default, and one from before floors has no floor and no grants.
 - With any one bit flipped, or with wider random damage, a save that has a checksum is refused or reads as exactly the series that was saved.
