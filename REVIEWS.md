@@ -1,5 +1,29 @@
 # Reviews
 
+## 2027-01-09, second review, of commit ef958df
+No new bug was found. This review looked where the one below didn't.
+
+**That review's bug is still open:** a list of series that was saved as bytes before there were checksums doesn't read. Nor does such a list inside a Map. Old lists of optionals, tuples, variants, `Box` or `Frozen` do read.
+
+### For the owner to decide
+Each was tried. The simulations are of 2,000 years of hourly tests on pure noise, with the default settings. With exact p-values, under 3% of those years had a false alarm.
+1. **Rounded p-values.** A p-value of 0 is a discovery at any threshold. With p-values rounded to three places, 99% of years had a false alarm, and the average was 4.4 under either rule. At four places it was 36% of years. A permutation test's k / 1,000 gave 9 a year, where (k + 1) / 1,001 gave 0.01. README.md asks only that p-values be "valid", which a newcomer won't connect with rounding. Should it say so?
+2. **Rolling windows.** README.md says that tests on overlapping data aren't independent, but not what to do. Testing the last week's mean each hour gave SAFFRON an average of 6 false alarms a year, and 711 in its worst year, since each one pays for more. They came in under 3% of years. Leaving each test pending for the length of the window cut that to 0.02, and 13 at worst. Should README.md advise that?
+3. **A ticket can't be saved or sent.** `data Job is Json { ticket: Ticket }` doesn't compile in an importer, and nor does `is Bytes`. The error says to give `Warning` a line for the format, which is the package's type and not the caller's. So a program that queues tests has to copy the fields out. Should `Ticket` and `Outcome` have those lines?
+4. **A test's number doesn't say which series it's from.** One series gave test 1 a threshold of 0.0071. Reporting that ticket's number at 0.04 to another series, which had a floor of 0.05 and its own test 1 pending, made a final discovery there. Is that the caller's to guard against?
+5. **Memory stays at its peak.** A million pending tests took about 390 MB, and the process still held it once all were cancelled. The ticket says that a cancelled test takes no memory. The save did shrink to about 540 bytes, and calls were as fast as ever. Is that enough?
+
+### What was tried
+- **In a server's store,** as a row, a field of a row and a field of the state. Data that b0ef477 wrote carried on under today's package, though `stet accept` again asked for two more words than `stet check` had. Sixteen callers at once got 500 different test numbers. Of 400 tests that were each reported four times, each was accepted once. A restart lost nothing, and the old build refused the new data.
+- **As JavaScript and Wasm.** 200,000 random steps gave the same thresholds, messages, JSON and bytes as a native build.
+- **Earlier saves with extreme settings.** Four earlier versions each saved 1,000 single series in both formats, with `alpha` and `lambda` down to one unit from 0 or 1. Today's version carried on from each with the same thresholds, verdicts and allowances.
+- **Damage inside a caller's type.** No one-bit flip of twelve kinds of container, as bytes, read as another value.
+- **JSON that other tools rewrote.** 122 saves read the same after jq, Go, Node, Python and SQLite. Postgres wasn't tried.
+- **README.md's saving example.** It was run 1,000 times, and killed in 155 of them, and never gave a test's number twice. It followed a link inside its folder, and refused one that led out. It refused a file that was empty or held the save twice.
+- **An importer** can't change a series' fields, directly or through `stand_in`. `stet prove deps` passes in one.
+- **Time.** Twenty million tests took 3 to 4 s, with those left pending at strides from 64 to 65,536.
+- **README.md's advice.** Its three hourly floors gave 0.12, 0.99 and 11.7 false alarms a year, which is at the bound with grants, within sampling error. SAFFRON found more than LORD in each of 16 mixes of rare and common incidents.
+
 ## 2027-01-09, of commit 8e15ada
 One bug was found, in reading earlier saves. None was found in thresholds, verdicts, the accounts or `cancel`.
 
