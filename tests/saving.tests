@@ -32,7 +32,7 @@ const lord_hex: Str = embed "golden/lord.hex"
 const saffron_json: Str = embed "golden/saffron.json"
 const saffron_hex: Str = embed "golden/saffron.hex"
 
-fn unhex(hex: Str) -> List<u8> { codec.from_hex(hex.trim()) else panic("not hex") }
+pub fn unhex(hex: Str) -> List<u8> { codec.from_hex(hex.trim()) else panic("not hex") }
 
 fn from_hex(hex: Str) -> Series { bytes.try_decode<Series>(unhex(hex)) else panic("refused") }
 
