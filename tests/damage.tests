@@ -90,17 +90,17 @@ test "with any one bit flipped, a save is refused or reads as the same series" {
 }
 
 // Each of these tests is asked for, and then reported with that p-value or left pending.
-table Trial | p_value: F64? {
+pub table Trial | p_value: F64? {
   discovery | 0.0
   candidate | 0.2
   noise     | 1.0
   pending   | none
 }
 
-type Percent = Int where 1 <= it <= 99
-type Trials = List<Trial> where it.size <= 12
+pub type Percent = Int where 1 <= it <= 99
+pub type Trials = List<Trial> where it.size <= 12
 
-data History {
+pub data History {
   alpha: Percent,
   lambda: Percent?,
   warn_at: Percent,
@@ -109,7 +109,7 @@ data History {
   floor_share: Percent?,  // Of the cap.
 }
 
-fn History.series(self) -> Series {
+pub fn History.series(self) -> Series {
   alpha = F64(@alpha) / 100.0
   warn_at = F64(@warn_at) / 100.0
   warn_threshold = @warn_threshold.map(percent => F64(percent) / 100.0)

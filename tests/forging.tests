@@ -6,13 +6,13 @@ import fdr { Series }
 import json { Json }
 
 // The saved layout, with none of its rules.
-type Rule = lord | saffron(Int)
-data Settings { rule: Rule, alpha: Int, starting_allowance: Int, warn_at: Int, warn_threshold: Int }
-data Plan { rule: Rule, alpha: Int, starting_allowance: Int, warn_at: Int }
-data Purse { pots: [i128; 16] }
-data Pending { threshold: Int, stake: Purse, grant: i128 }
+pub type Rule = lord | saffron(Int)
+pub data Settings { rule: Rule, alpha: Int, starting_allowance: Int, warn_at: Int, warn_threshold: Int }
+pub data Plan { rule: Rule, alpha: Int, starting_allowance: Int, warn_at: Int }
+pub data Purse { pots: [i128; 16] }
+pub data Pending { threshold: Int, stake: Purse, grant: i128 }
 
-data Raw is Json, Bytes {
+pub data Raw is Json, Bytes {
   plan: Plan?,
   settings: Settings?,
   purse: Purse,
@@ -28,9 +28,9 @@ data Raw is Json, Bytes {
 }
 
 // The layout from before there were floors.
-data FloorlessPending { threshold: Int, stake: Purse }
+pub data FloorlessPending { threshold: Int, stake: Purse }
 
-data Floorless is Json, Bytes {
+pub data Floorless is Json, Bytes {
   plan: Plan?,
   settings: Settings?,
   purse: Purse,
@@ -40,6 +40,28 @@ data Floorless is Json, Bytes {
   spent: i128,
   forfeited: i128,
   checksum: Text?,
+}
+
+// The layout from before there were checksums.
+pub data Earliest is Json, Bytes {
+  plan: Plan,
+  purse: Purse,
+  test_count: Int,
+  pending: Map<Int, FloorlessPending>,
+  discoveries: List<Box<Int>>,
+  spent: i128,
+  forfeited: i128,
+}
+
+// These leave out what the layout has no place for.
+pub fn Raw.of_series(series: Series) -> Raw { json.decode<Raw>(json.encode(series)) }
+
+pub fn Floorless.of_series(series: Series) -> Floorless {
+  json.decode<Floorless>(json.encode(series))
+}
+
+pub fn Earliest.of_series(series: Series) -> Earliest {
+  json.decode<Earliest>(json.encode(series).replace(`"settings":`, `"plan":`))
 }
 
 // The floor and the grants, or nothing if they're all 0.

@@ -1,6 +1,9 @@
-// Several series in one save, as bytes.
+// Several series in one save.
 import bytes { Bytes }
 import fdr { Series }
+import json { Json }
+import ./damage { Format, History }
+import ./forging { Earliest, Floorless, Raw }
 import ./saving { unhex }
 
 // What README.md says to read a list's items as, and how to get the series from them.
@@ -66,4 +69,98 @@ test "an earlier list inside a Map or a caller's own type gives the same series"
   expect bytes.try_decode<Monitors>(unhex(monitors_start) + saved) is some(monitors)
     and monitors.name == "disks"
     and restore(monitors.all) == both_rules()
+}
+
+// The ways that a caller can hold series. `T` is for one that's by itself, and `I` for an item of a
+// list, which the format may write differently.
+data Held<T, I> {
+  alone: T,
+  optional: T?,
+  pair: (Int, T),
+  by_name: Map<Text, T>,
+  list: List<I>,
+  array: [I; 2],
+  deque: Deque<I>,
+  lists: List<List<I>>,
+  lists_by_name: Map<Text, List<I>>,
+}
+
+Held<T: Json, I: Json + Copy + Owned> is Json
+Held<T: Bytes<For>, I: Bytes<For> + Copy + Owned> is Bytes
+
+fn hold<T: Copy + Owned>(first: T, second: T) -> Held<T, T> {
+  var deque = Deque<T>()
+  deque.push_back(second)
+  deque.push_back(first)
+  Held {
+    alone: first,
+    optional: second,
+    pair: (7, first),
+    by_name: Map.of_pairs([("a", first), ("b", second)]),
+    list: [first, second],
+    array: [second, first],
+    deque,
+    lists: [[first], [], [second, first]],
+    lists_by_name: Map.of_pairs([("a", [first, second].list())]),
+  }
+}
+
+fn expect_all_read<T: Json + Bytes<bytes.Anywhere> + Copy + Owned>(
+  format: Format,
+  first: Series,
+  second: Series,
+  write: fn(Series) -> T,
+) {
+  old_value = hold(write(first), write(second))
+  decoded = match format {
+    :json => json.try_decode<Held<Series, Item>>(json.encode(old_value))
+    :bytes => bytes.try_decode<Held<Series, Item>>(bytes.encode(old_value))
+  }
+
+  held = decoded else panic("refused")
+  expected = hold(first, second)
+  expect held.alone == expected.alone and held.optional == expected.optional
+  expect held.pair == expected.pair and held.by_name == expected.by_name
+  expect restore(held.list) == expected.list
+  expect restore(held.array) == expected.array.list()
+  expect restore(held.deque.map(item => item)) == expected.deque.map(item => item)
+  expect held.lists.map(items => restore(items)) == expected.lists.map(items => some(items))
+  expect restore(held.lists_by_name["a"]) == expected.lists_by_name["a"]
+}
+
+type Version = earliest | floorless | floored
+
+// Leaves out the settings that this version didn't have.
+fn Version.series(self, history: History) -> Series {
+  match self {
+    :earliest => History { ..history, warn_threshold: none, floor_share: none }.series()
+    :floorless => History { ..history, floor_share: none }.series()
+    :floored => history.series()
+  }
+}
+
+// A Box is written as a stand-in is, so a list of them isn't a table.
+test "whichever version saved a series, and whatever holds it, it reads as that series" (
+  version: Version,
+  format: Format,
+  a: History,
+  b: History,
+) {
+  first = version.series(a)
+  second = version.series(b)
+  match version {
+    :earliest => expect_all_read(format, first, second, series => Earliest.of_series(series))
+    :floorless =>
+      expect_all_read(format, first, second, series => Box.of(Floorless.of_series(series)))
+    :floored => expect_all_read(format, first, second, series => Box.of(Raw.of_series(series)))
+  }
+}
+
+// Otherwise the test above could pass on layouts that no version ever wrote.
+test "the tests' layouts give the very bytes that each version wrote" {
+  all = both_rules()
+  expect bytes.encode(all.map(series => Earliest.of_series(series))) == unhex(plain_list)
+  expect bytes.encode(all.map(series => Box.of(Floorless.of_series(series))))
+    == unhex(checksummed_list)
+  expect bytes.encode(all.map(series => Box.of(Raw.of_series(series)))) == unhex(floored_list)
 }
