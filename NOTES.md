@@ -12,11 +12,12 @@
 6. I'm warned exactly when the allowance is at or below `warn_at` or the next threshold is at or below `warn_threshold`. The next threshold that I'm told is the one that an `ask` right then would give.
 7. The threshold that I'm given is the one that was paid for, and the highest that its stake pays for, up to the cap. If that's below the floor, I'm given the floor, and a grant pays just the difference.
 8. No threshold passes the cap, which is `alpha` under LORD and `lambda` under SAFFRON, even in a series that was read from a save.
-9. Damage to one bit of a save never changes a verdict, a threshold, a setting, the allowance or what was granted, unless an earlier version wrote that save without a checksum.
+9. Damage to one bit of a saved series, alone or in a list, never changes a verdict, a threshold, a setting, the allowance or what was granted, unless an earlier version wrote that series without a checksum.
 10. No test's threshold is below the floor that was set when it was asked for.
 11. A series whose floor has always been 0 is granted nothing, and gives every answer as it did before there were floors.
 12. A cancelled test is never a discovery, and costs the allowance nothing.
 13. A series in which nothing is cancelled gives every answer as it did before there was `cancel`.
+14. Every save that an earlier version wrote can be carried on from, alone or inside another value, with the same verdicts, thresholds and allowance.
 
 ## Other rules
 - LORD's cap isn't in the published formula, which passes `alpha` only after more than one discovery is reported between one test and the next. A large batch can take it past 1. SAFFRON's cap is as published.

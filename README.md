@@ -39,6 +39,7 @@ fn main() {
 | `granted()`, `granted_units()` | Return the risk that the floor has added, as a float or in whole units. |
 | `next_threshold()` | Returns the threshold that `ask` would give now, floor included, and spends nothing. |
 | `warning()` | Returns a warning while the allowance is nearly exhausted, or the next threshold is tiny. It has the `allowance`, the `pending_count` and the `next_threshold`, which is what `ask` would give now. You can go on testing, but without a floor only a very strong result will be a discovery. |
+| `to_save()`, `Save.to_series()` | Turn a series into an item for a [list that's saved as bytes](#lists-of-series), and back. `to_series` fails with `DamagedSave` if the checksum is wrong. |
 
 A test whose threshold is capped still pays what the uncapped one would have cost. That can be far more than its price, as when a batch of discoveries has just been reported.
 
@@ -105,9 +106,29 @@ fn main() {
 
 Each save carries a checksum of everything in the series, so a damaged one fails to read. JSON whose spacing or order of keys has changed still reads. The checksum doesn't stop deliberate forgery, since anyone can work it out again, and it can't tell that a save is an older copy.
 
-Saves from earlier versions still read, with a floor of 0 and nothing granted. The oldest have no checksum, and are protected once they're saved again. Don't count on an earlier version to read a new save.
+Saves from earlier versions still read, and those from before there were floors have a floor of 0 and nothing granted. The oldest have no checksum, and are protected once they're saved again. A [list of those in bytes](#lists-of-series) takes one more step. Don't count on an earlier version to read a new save.
 
 If your program recorded its saved types with an earlier version, `stet check` will ask once whether old data is read as it was. It is, so give one `stet accept` all the `:same` and `OLD=NEW` words that it prints, and never `:lost`. A series can be a field of your own saved type, but not a `format.Flat` one.
+
+### Lists of series
+**A list, an array or a `Deque` of series that was saved as bytes before there were checksums doesn't read as a list of `Series`,** wherever it's held. Stet wrote it as a table, and doesn't read a table into a type that works out a checksum. Read its items as `Save` instead, which gives every series whole, whichever version wrote the list. So `List<Series>` becomes `List<Save>` in what you save, and likewise for `[Save; 2]`, `Deque<Save>` and `Map<Text, List<Save>>`.
+
+```stet
+import bytes
+import io
+import stats/fdr { DamagedSave, Save, Series }
+
+fn load_all() -> List<Series> {
+  saves = bytes.try_decode<List<Save>>(io.read("all.bin")) else fail DamagedSave {}
+  saves.map(save => save.to_series())
+}
+
+fn save_all(all: [Series]) { io.save("all.bin", bytes.encode(all.map(series => series.to_save()))) }
+```
+
+Go on reading it that way, since a list of `Save` is a table too. Convert every item, as above: `to_series` is what tests a checksum, and an old series only gets one from `to_save`. Each series has its own checksum, so none of them covers the list's order or your own fields.
+
+JSON needs no such change. Nor does a series by itself, or one that's directly in a field, an optional, a tuple or a Map.
 
 ## The statistics
 The rules are LORD++ (Ramdas and others, 2017) and SAFFRON (Ramdas and others, 2018), with pending tests treated as in Zrnic, Ramdas and Jordan (2021). With nothing granted, those papers bound the false discovery rate when the p-values of noise are valid and independent, and the timing of tests and reports doesn't depend on them. The bound with grants needs the same, and a floor that's set before you look at a test's data. Which tests you cancel, and when, mustn't depend on the p-values either. Tests on overlapping data aren't independent.
@@ -156,11 +177,11 @@ Floats and units:
 - A series starts under the rule that you chose, with each setting within three quarters of a unit of what you gave. Settings are accepted exactly when they're in range after that rounding, or before it for `warn_at` and `warn_threshold`. The same goes for `set_floor`.
 
 Saves:
-- A save is given everything in the series, and if it comes back unchanged, it passes the checks on reading. Writing and parsing the JSON or bytes is only tested. So are noticing damage, and reading an earlier version's saves.
+- A save is given everything in the series, and if it comes back unchanged, it passes the checks on reading. So `to_series` gives back the very series that `to_save` was given. Writing and parsing the JSON or bytes is only tested. So are noticing damage, and reading an earlier version's saves.
 
 ## What's checked at run time
 - Each time that a series is read, its accounts of the allowance and of the grants each have to add up, and no test can be both pending and a discovery. Neither the floor nor a pending threshold can pass the cap. A pending threshold has to be just what its stake pays for, up to the cap, or if it has a grant, to cost just the stake plus the grant. Otherwise the series is refused.
-- A save is also refused if its checksum, a CRC-64, is missing or doesn't match.
+- A save is also refused if its checksum, a CRC-64, is missing or doesn't match. For a `Save`, it's `to_series` that refuses it.
 - A save from before there were checksums is refused if it has a floor or a grant. With no checksum, other damage that keeps the rules goes unnoticed, as it would in a forgery. That can change the number of tests, which ones were discoveries, `warn_at`, `alpha` before the first discovery, or `lambda` while no test is pending. A verdict could then be revised, or the share of false alarms pass the one that you chose.
 - `ask` panics if a series has already had 2⁵⁶ tests, or if its grants would reach 2¹²⁷ units. That takes a `lambda` above 0.999999, and at least 170 million tests.
 
@@ -171,4 +192,5 @@ Saves:
 - Settings round to the nearest unit, and `alpha`, `lambda` and `floor` have the defaults above.
 - A refusal of a setting, an unknown test or a bad p-value gives the right reason, and a warning has the right text.
 - A saved series reads back and carries on the same, even if the first version of this package saved it, and its pending tests can be cancelled. One from before `warn_threshold` gets its default, and one from before floors has no floor and no grants.
-- With any one bit flipped, or with wider random damage, a save that has a checksum is refused or reads as exactly the series that was saved.
+- Any version's series reads the same inside a caller's own type, a Map, a list, an array or a `Deque`, with `Save` for the items of the last three.
+- With any one bit flipped, or with wider random damage, a save that has a checksum is refused or reads as exactly the series that was saved, alone or in a list.

@@ -4,13 +4,17 @@ part of fdr
 // A series has to outlast its process, since starting again would grant a second allowance.
 pub Series is Json, Bytes { is_saved = true }
 
+// A series as it's written. Callers need it for the items of a list in bytes: before there were
+// checksums, such a list was written as a table, and only a list of plain records reads one. A
+// Series can't be such a record, since its checksum is worked out as it's written.
+//
 // A save has `settings` and a `checksum`. One from an earlier version has just `plan` in their
 // place. The settings changed their name so that a damaged save can't lose its checksum and pass
 // for an earlier one. A format's `version` wouldn't do, since it isn't written when a series is
 // inside a caller's type that doesn't say `is_saved`.
 //
 // A save from before there were floors leaves out the floor and the grants, which are then 0.
-type Save {
+pub type Save {
   plan: EarlierPlan?,
   settings: Plan?,
   purse: Purse,
@@ -94,6 +98,21 @@ pub Series is StandIn {
       save.settings is none and save.checksum is none and not series.has_floor_or_grants()
     if is_earlier or save.checksum == series.checksum() { series } else { none }
   }
+}
+
+pub data DamagedSave {}
+
+DamagedSave is Shown {
+  fn text(self) -> Text { "a saved series is damaged" }
+}
+
+// Returns the series as a Save, with its checksum.
+pub fn Series.to_save(self) -> Save { @stand_in() }
+
+// Returns the series that was saved. Reading a Save doesn't test its checksum, but this does. It
+// fails rather than return none, so that a list can't lose a series in silence.
+pub fn Save.to_series(self) -> Series fails DamagedSave {
+  Series.from_stand_in(self) else fail DamagedSave {}
 }
 
 fn Series.has_floor_or_grants(self) -> Bool { @floor_units > 0 or @grants > 0 }

@@ -91,10 +91,10 @@ test "with any one bit flipped, a save is refused or reads as the same series" {
 
 // Each of these tests is asked for, and then reported with that p-value or left pending.
 pub table Trial | p_value: F64? {
-  discovery | 0.0
-  candidate | 0.2
-  noise     | 1.0
-  pending   | none
+  discovery     | 0.0
+  candidate     | 0.2
+  noise         | 1.0
+  pending       | none
 }
 
 pub type Percent = Int where 1 <= it <= 99
@@ -142,6 +142,15 @@ fn Damage.apply(self, edit saved: List<u8>, edit rng: random.Rng) {
   }
 }
 
+// Damages a save in up to three places.
+pub fn at_random(take saved: List<u8>, edit rng: random.Rng) -> List<u8> {
+  for _ in 0..=rng.below(3) {
+    Damage.all[rng.below(Damage.all.size)].apply(edit saved, edit rng)
+  }
+
+  saved
+}
+
 test "whatever the series and the damage, a save is refused or reads as the same series" (
   history: History,
   format: Format,
@@ -152,12 +161,5 @@ test "whatever the series and the damage, a save is refused or reads as the same
   expect format.read(saved) is some(restored) and restored == series
 
   var rng = random.new(seed)
-  for _ in 0..200 {
-    var damaged = copy saved
-    for _ in 0..=rng.below(3) {
-      Damage.all[rng.below(Damage.all.size)].apply(edit damaged, edit rng)
-    }
-
-    expect_harmless(format, damaged, series)
-  }
+  for _ in 0..200 { expect_harmless(format, at_random(saved, edit rng), series) }
 }

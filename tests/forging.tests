@@ -7,7 +7,15 @@ import json { Json }
 
 // The saved layout, with none of its rules.
 pub type Rule = lord | saffron(Int)
-pub data Settings { rule: Rule, alpha: Int, starting_allowance: Int, warn_at: Int, warn_threshold: Int }
+
+pub data Settings {
+  rule: Rule,
+  alpha: Int,
+  starting_allowance: Int,
+  warn_at: Int,
+  warn_threshold: Int,
+}
+
 pub data Plan { rule: Rule, alpha: Int, starting_allowance: Int, warn_at: Int }
 pub data Purse { pots: [i128; 16] }
 pub data Pending { threshold: Int, stake: Purse, grant: i128 }

@@ -1,17 +1,17 @@
 // Several series in one save.
 import bytes { Bytes }
-import fdr { Series }
+import fdr { DamagedSave, Save, Series }
 import json { Json }
+import random
 import ./damage { Format, History }
 import ./forging { Earliest, Floorless, Raw }
 import ./saving { unhex }
 
-// What README.md says to read a list's items as, and how to get the series from them.
-type Item = Series
+fn restore(saves: [Save]) -> List<Series>? {
+  saves.map(save => save.to_series()) catch DamagedSave {} { return none }
+}
 
-fn restore(items: [Item]) -> List<Series>? { copy items }
-
-fn read_list(saved: [u8]) -> List<Series>? { restore(try bytes.try_decode<List<Item>>(saved)) }
+fn read_list(saved: [u8]) -> List<Series>? { restore(try bytes.try_decode<List<Save>>(saved)) }
 
 // Test 1 is a discovery, and test 2 is pending.
 fn busy(take series: Series) -> Series {
@@ -51,12 +51,12 @@ test "a list that any earlier version saved gives both of its series, in order" 
 
 test "an earlier array or Deque gives the same series" {
   saved = each_list()
-  expect bytes.try_decode<[Item; 2]>(saved) is some(array) and restore(array) == both_rules()
-  expect bytes.try_decode<Deque<Item>>(saved) is some(deque)
+  expect bytes.try_decode<[Save; 2]>(saved) is some(array) and restore(array) == both_rules()
+  expect bytes.try_decode<Deque<Save>>(saved) is some(deque)
     and restore(deque.map(item => item)) == both_rules()
 }
 
-data Monitors is Bytes { name: Text, all: List<Item> }
+data Monitors is Bytes { name: Text, all: List<Save> }
 
 // What each version wrote before the list, when it was a Map's only value or a field of Monitors.
 const map_start = "62456469736b73"
@@ -64,7 +64,7 @@ const monitors_start = "82df30e158456469736b73"
 
 test "an earlier list inside a Map or a caller's own type gives the same series" {
   saved = each_list()
-  expect bytes.try_decode<Map<Text, List<Item>>>(unhex(map_start) + saved) is some(by_name)
+  expect bytes.try_decode<Map<Text, List<Save>>>(unhex(map_start) + saved) is some(by_name)
     and restore(by_name["disks"]) == both_rules()
   expect bytes.try_decode<Monitors>(unhex(monitors_start) + saved) is some(monitors)
     and monitors.name == "disks"
@@ -113,8 +113,8 @@ fn expect_all_read<T: Json + Bytes<bytes.Anywhere> + Copy + Owned>(
 ) {
   old_value = hold(write(first), write(second))
   decoded = match format {
-    :json => json.try_decode<Held<Series, Item>>(json.encode(old_value))
-    :bytes => bytes.try_decode<Held<Series, Item>>(bytes.encode(old_value))
+    :json => json.try_decode<Held<Series, Save>>(json.encode(old_value))
+    :bytes => bytes.try_decode<Held<Series, Save>>(bytes.encode(old_value))
   }
 
   held = decoded else panic("refused")
@@ -126,6 +126,9 @@ fn expect_all_read<T: Json + Bytes<bytes.Anywhere> + Copy + Owned>(
   expect restore(held.deque.map(item => item)) == expected.deque.map(item => item)
   expect held.lists.map(items => restore(items)) == expected.lists.map(items => some(items))
   expect restore(held.lists_by_name["a"]) == expected.lists_by_name["a"]
+
+  // JSON has no tables, so it needs no Save.
+  expect json.decode<Held<Series, Series>>(json.encode(old_value)) == expected
 }
 
 type Version = earliest | floorless | floored
@@ -163,4 +166,73 @@ test "the tests' layouts give the very bytes that each version wrote" {
   expect bytes.encode(all.map(series => Box.of(Floorless.of_series(series))))
     == unhex(checksummed_list)
   expect bytes.encode(all.map(series => Box.of(Raw.of_series(series)))) == unhex(floored_list)
+}
+
+// README.md gives this limit.
+test "a list of series that's in a table is refused unless it's read as a list of Save" {
+  saved = each(unhex(plain_list), bytes.encode(both_rules().map(series => series.to_save())))
+  expect bytes.try_decode<List<Series>>(saved) is none
+  expect read_list(saved) == both_rules()
+}
+
+test "a list that was saved with checksums still reads as a list of Series" {
+  expect bytes.try_decode<List<Series>>(unhex(each(checksummed_list, floored_list))) == both_rules()
+}
+
+fn expect_harmless(damaged: [u8], all: List<Series>) {
+  if read_list(damaged) is some(restored) { expect restored == all }
+  if bytes.try_decode<List<Series>>(damaged) is some(restored) { expect restored == all }
+}
+
+fn each_bit_flipped(take saved: List<u8>, check: fn([u8])) {
+  for at in 0..saved.size {
+    for bit in 0..8 {
+      saved[at] ^= 1 << bit
+      check(saved)
+      saved[at] ^= 1 << bit
+    }
+  }
+}
+
+test "with any one bit flipped, a list that has checksums is refused or reads the same" {
+  all = read_list(unhex(plain_list)) else panic("refused")
+  saved = each(
+    bytes.encode(all.map(series => series.to_save())),
+    bytes.encode(all),
+    unhex(checksummed_list),
+    unhex(floored_list),
+  )
+
+  expect read_list(saved) == both_rules()
+  each_bit_flipped(saved, damaged => expect_harmless(damaged, all))
+}
+
+test "a series keeps its protection beside a Save that still has no checksum" {
+  var saves = bytes.try_decode<List<Save>>(unhex(plain_list)) else panic("refused")
+  saves[1] = saves[1].to_series().to_save()
+  all = both_rules()
+  expect read_list(bytes.encode(saves)) == all
+  each_bit_flipped(bytes.encode(saves), damaged => {
+    if read_list(damaged) is some(restored) { expect restored.size == 2 and restored[1] == all[1] }
+  })
+}
+
+test "a Save whose checksum doesn't match gives no series, even if it's written again" {
+  edited = json.encode(busy(Series.lord())).replace(`"test_count":2`, `"test_count":3`)
+  save = json.decode<Save>(edited)
+  expect save.to_series() fails DamagedSave {}
+  expect read_list(bytes.encode([save].list())) is none
+}
+
+test "whatever the series and the damage, a list of Save is refused or reads the same" (
+  a: History,
+  b: History,
+  seed: u64,
+) {
+  all: List<Series> = [a.series(), b.series()]
+  saved = bytes.encode(all.map(series => series.to_save()))
+  expect read_list(saved) == all
+
+  var rng = random.new(seed)
+  for _ in 0..200 { expect_harmless(damage.at_random(saved, edit rng), all) }
 }
