@@ -108,7 +108,7 @@ Each save carries a checksum of everything in the series, so a damaged one fails
 
 Saves from earlier versions still read, and those from before there were floors have a floor of 0 and nothing granted. The oldest have no checksum, and are protected once they're saved again. A [list of those in bytes](#lists-of-series) takes one more step. Don't count on an earlier version to read a new save.
 
-If your program recorded its saved types with an earlier version, `stet check` will ask once whether old data is read as it was. It is, so give one `stet accept` all the `:same` and `OLD=NEW` words that it prints, and never `:lost`. A series can be a field of your own saved type, but not a `format.Flat` one.
+A series can be a field of your own saved type, but not a `format.Flat` one.
 
 ### Lists of series
 **A list, an array or a `Deque` of series that was saved as bytes before there were checksums doesn't read as a list of `Series`,** wherever it's held. Stet wrote it as a table, and doesn't read a table into a type that works out a checksum. Read its items as `Save` instead, which gives every series whole, whichever version wrote the list. So `List<Series>` becomes `List<Save>` in what you save, and likewise for `[Save; 2]`, `Deque<Save>` and `Map<Text, List<Save>>`.
@@ -129,6 +129,13 @@ fn save_all(all: [Series]) { io.save("all.bin", bytes.encode(all.map(series => s
 Go on reading it that way, since a list of `Save` is a table too. Convert every item, as above: `to_series` is what tests a checksum, and an old series only gets one from `to_save`. Each series has its own checksum, so none of them covers the list's order or your own fields.
 
 JSON needs no such change. Nor does a series by itself, or one that's directly in a field, an optional, a tuple or a Map.
+
+### Upgrading a program that has recorded its saved types
+Change nothing else in those types until you've finished, since step 3 vouches for them.
+
+1. Run `stet add PATH/TO/THIS/FOLDER stats/fdr`.
+2. If you've ever used a version without checksums, change the items of each [list of series](#lists-of-series) that you read or write as bytes to `Save`.
+3. Run `stet accept`. If it refuses, run it again with all the `:same` and `OLD=NEW` words that it has printed so far, and never `:lost`. Repeat that until it passes, since it asks in several rounds, and for more than `stet check` does. Where it prints `NEW` itself, write `from_deps/stats_fdr/fdr.Save`.
 
 ## The statistics
 The rules are LORD++ (Ramdas and others, 2017) and SAFFRON (Ramdas and others, 2018), with pending tests treated as in Zrnic, Ramdas and Jordan (2021). With nothing granted, those papers bound the false discovery rate when the p-values of noise are valid and independent, and the timing of tests and reports doesn't depend on them. The bound with grants needs the same, and a floor that's set before you look at a test's data. Which tests you cancel, and when, mustn't depend on the p-values either. Tests on overlapping data aren't independent.
@@ -193,4 +200,5 @@ Saves:
 - A refusal of a setting, an unknown test or a bad p-value gives the right reason, and a warning has the right text.
 - A saved series reads back and carries on the same, even if the first version of this package saved it, and its pending tests can be cancelled. One from before `warn_threshold` gets its default, and one from before floors has no floor and no grants.
 - Any version's series reads the same inside a caller's own type, a Map, a list, an array or a `Deque`, with `Save` for the items of the last three.
+- A program that recorded its saved types before there were checksums upgrades by the steps above, and carries on from its data.
 - With any one bit flipped, or with wider random damage, a save that has a checksum is refused or reads as exactly the series that was saved, alone or in a list.

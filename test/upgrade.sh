@@ -13,9 +13,10 @@ stet new . tool empty
 cp -r "$package/test/old_program/." .
 sed 's|  may run nothing|  may edit ./|' package.stet > limits && mv limits package.stet
 
+# Step 1
 stet add "$package" stats/fdr
 
-# The program starts with README.md's example of a list.
+# Step 2. The program starts with README.md's example of a list.
 awk '/^### Lists of series/ { found = 1 } found && /^```$/ { exit } code; found && /^```stet/ { code = 1 }' \
   "$package/README.md" > src/main.stet
 cat >> src/main.stet <<'END'
@@ -45,8 +46,15 @@ fn main() {
 }
 END
 
-stet check > asked 2>&1 || cat asked
-stet accept $(grep -oE '[^ `]+(:same|=[^ `]+)' asked | sed 's|=NEW|=from_deps/stats_fdr/fdr.Save|' | sort -u)
+# Step 3
+words=""
+until stet accept $words > asked 2>&1; do
+  cat asked
+  given=$words
+  new=$(grep -oE '[^ `]+(:same|=[^ `]+)' asked | sed 's|=NEW|=from_deps/stats_fdr/fdr.Save|')
+  words=$(printf '%s\n' $given $new | sort -u)
+  [ "$words" != "$given" ]
+done
 
 for _ in array monitors named list; do
   echo "discovery 0.011059907834109 0.031797235023027 3 0.006183098080489"
