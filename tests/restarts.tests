@@ -1,0 +1,36 @@
+// A program that saves just when README.md says to, and may be restarted after any call.
+import fdr { Series }
+import json
+
+const readme: Str = embed "../README.md"
+
+// The sentence that says which calls to save after.
+fn advice() -> Str {
+  (_, rest) = readme.cut_text("Save it after")
+  (rest else panic("README.md doesn't say when to save")).cut('.').0
+}
+
+type Program { series: Series, saved: Text }
+
+fn Program.new(take series: Series) -> Program { Program { saved: json.encode(series), series } }
+
+fn Program.has_called(edit self, name: Str) {
+  if advice().contains("`{name}`") { @saved = json.encode(@series) }
+}
+
+fn Program.restart(edit self) { @series = json.decode<Series>(@saved) }
+
+test "a cancelled test and a new floor both outlast a restart" {
+  var program = Program.new(Series.lord())
+  _ = program.series.ask()
+  program.has_called("ask")
+  _ = program.series.cancel(1)
+  program.has_called("cancel")
+  program.series.set_floor(0.01)
+  program.has_called("set_floor")
+
+  program.restart()
+  expect program.series.report(1, 0.001) fails :already_decided(:no_discovery)
+  expect program.series.discovery_count() == 0
+  expect program.series.allowance() == 0.025 and program.series.next_threshold() == 0.01
+}
