@@ -34,3 +34,50 @@ test "a cancelled test and a new floor both outlast a restart" {
   expect program.series.discovery_count() == 0
   expect program.series.allowance() == 0.025 and program.series.next_threshold() == 0.01
 }
+
+// `report` and `cancel` are of the oldest pending test. A p-value is in 255ths, and a floor in
+// ten-thousandths.
+type Step = ask | report(u8) | cancel | set_floor(u8)
+
+test "after any call, a restart leaves the series just as it was" (
+  uses_lord: Bool,
+  steps: List<Step>,
+) {
+  var program = Program.new(if uses_lord { Series.lord() } else { Series.saffron() })
+  for step in steps {
+    oldest = program.series.pending_tests().first()
+    match step {
+      :ask => {
+        _ = program.series.ask()
+        program.has_called("ask")
+      }
+      :report(result) => if oldest is some(number) {
+        _ = program.series.report(number, F64(result) / 255.0)
+        program.has_called("report")
+      }
+      :cancel => if oldest is some(number) {
+        _ = program.series.cancel(number)
+        program.has_called("cancel")
+      }
+      :set_floor(level) => {
+        program.series.set_floor(F64(level) / 10_000.0)
+        program.has_called("set_floor")
+      }
+    }
+
+    before = program.series
+    program.restart()
+    expect program.series == before
+  }
+}
+
+const source: Str = embed "../fdr.stet"
+
+// So a call that's added later can't be left out.
+test "README.md says to save after just the calls that can change a series" {
+  for declaration in source.split_text("pub fn Series.").list()[1..] {
+    (name, parameters) = declaration.cut('(')
+    changes = (parameters else panic("not a function")).trim_start().starts_with("edit self")
+    expect (name, advice().contains("`{name}`")) == (name, changes)
+  }
+}
