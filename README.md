@@ -83,7 +83,9 @@ Each test takes its usual stake from the allowance, whatever the floor. If that 
 A floor above `warn_threshold` ends the warning about a tiny threshold. The warning about a low allowance still comes.
 
 ## Surviving a restart
-A new series is a new allowance, so keep one series and save it, as JSON or bytes. Save it after `ask` and before you run the test, and after `report` and before you act on the verdict. Spending from a copy or an older save voids the guarantee. This example needs `may edit ./` in your program's limits.
+A new series is a new allowance, so keep one series and save it, as JSON or bytes. **Save it after every call that changes it, which is `ask`, `report`, `cancel` and `set_floor`, and before you act on the answer.** So save before you run a test, and before you use a verdict. A restart undoes a call that wasn't saved, so a cancelled test would be pending again, and could get another verdict. Spending from a copy or an older save voids the guarantee.
+
+This example needs `may edit ./` in your program's limits.
 
 ```stet
 import io
