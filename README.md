@@ -22,6 +22,8 @@ fn main() {
 }
 ```
 
+That starts a new series each time it's run. A real program has to [save its series](#surviving-a-restart), and carry on from it.
+
 `stet run demo/main.stet` simulates a year of hourly tests. A fixed threshold of 0.05 raises 120 true alarms and 435 false ones, LORD 110 and none, and SAFFRON 119 and 3. It then shows a six-hour incident after a quiet year. LORD misses it with no floor. With a floor of 0.0001 it catches five of the six hours, and has raised one false alarm in the year.
 
 ## Calls
@@ -85,24 +87,36 @@ A floor above `warn_threshold` ends the warning about a tiny threshold. The warn
 ## Surviving a restart
 A new series is a new allowance, so keep one series and save it, as JSON or bytes. **Save it after every call that changes it, which is `ask`, `report`, `cancel` and `set_floor`, and before you act on the answer.** So save before you run a test, and before you use a verdict. A restart undoes a call that wasn't saved, so a cancelled test would be pending again, and could get another verdict. Spending from a copy or an older save voids the guarantee.
 
-This example needs `may edit ./` in your program's limits.
+Start a series only when you're told to, and never over a save. A missing save may just mean the wrong folder, so it's an error. Run this example once with the argument `begin`, and then with none for each test. It needs `may edit ./` in your program's limits.
 
 ```stet
+import error
 import io
 import json
 import stats/fdr { Series }
 
 fn load() -> Series {
-  saved = io.read("series.json") catch io.Error { reason: :missing, .. } { return Series.saffron() }
+  saved = io.read("series.json") catch io.Error { reason: :missing, .. } {
+    fail error.other("no series.json here. Find your save, or run with `begin` for a new series")
+  }
+
   json.decode<Series>(saved)
 }
 
-fn main() {
-  _lock = io.lock("./")
+fn ask() {
   var series = load()
   ticket = series.ask()
   io.save("series.json", json.encode(series))
   Console.print("test {ticket.test} has a threshold of {ticket.threshold}")
+}
+
+fn main() {
+  _lock = io.lock("./")
+  match Env.args() {
+    [] => ask()
+    ["begin"] => io.save_new("series.json", json.encode(Series.saffron()))  // Fails if there's one.
+    else => fail error.other("the only argument is `begin`")
+  }
 }
 ```
 
