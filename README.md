@@ -54,6 +54,15 @@ A test whose threshold is capped still pays what the uncapped one would have cos
 | `warn_threshold` | `alpha` / 50,000 | The series also warns while its next threshold is at or below this. After many discoveries, that comes long before the allowance is low. |
 | `floor` | 0 | No threshold is below this. It can be from 0 to the cap. |
 
+## Rolling windows
+Tests on overlapping data aren't independent. One run of noise makes several discoveries in a row, and each pays for the next. **So hold each report until you've asked for every test that overlaps it.** If you test the last 24 hours each hour, report test i just after you ask for test i + 23. Then no threshold depends on a result that shares its data.
+
+**You can still raise an alarm at once,** by comparing the p-value with the ticket's `threshold`. If it's at or below that, `report` will call it a discovery. The series doesn't have the p-value until then, so save it with the series, and report that very number. Don't cancel a test once any of its window has been looked at.
+
+In simulations of that hourly test, with a tenth of the tests real, about 15% of LORD's discoveries and 30% of SAFFRON's were false when each was reported at once. With the reports held it was about 3%, against an `alpha` of 5%.
+
+The papers back this only in part. For tests that are held like this, Zrnic, Ramdas and Jordan (2021) bound the *marginal* false discovery rate, which is the expected number of false discoveries over the expected number of all discoveries (counting none as one). That needs tests that don't overlap to be independent, and doesn't cover a floor. That the average share of false discoveries stays under `alpha` too is backed only by simulation.
+
 ## Cancel or abandon
 **Cancel a test only if nobody has looked at its data,** as when the data never arrived. No risk was taken, so `cancel(test)` returns all that the test took from the allowance, even what it paid beyond the price of a capped threshold. Later tests draw on that at the same pace as on a SAFFRON refund. Under LORD, twelve missed tests just after a first discovery take the next threshold from 0.011 to 0.00045, and cancelling them brings it back to 0.011.
 
@@ -154,7 +163,7 @@ Change nothing else in those types until you've finished, since step 3 vouches f
 3. Run `stet accept`. If it refuses, run it again with all the `:same` and `OLD=NEW` words that it has printed so far, and never `:lost`. Repeat that until it passes, since it asks in several rounds, and for more than `stet check` does. Where it prints `NEW` itself, write `from_deps/stats_fdr/fdr.Save`.
 
 ## The statistics
-The rules are LORD++ (Ramdas and others, 2017) and SAFFRON (Ramdas and others, 2018), with pending tests treated as in Zrnic, Ramdas and Jordan (2021). With nothing granted, those papers bound the false discovery rate when the p-values of noise are valid and independent, and the timing of tests and reports doesn't depend on them. The bound with grants needs the same, and a floor that's set before you look at a test's data. Which tests you cancel, and when, mustn't depend on the p-values either. Tests on overlapping data aren't independent.
+The rules are LORD++ (Ramdas and others, 2017) and SAFFRON (Ramdas and others, 2018), with pending tests treated as in Zrnic, Ramdas and Jordan (2021). With nothing granted, those papers bound the false discovery rate when the p-values of noise are valid and independent, and the timing of tests and reports doesn't depend on them. The bound with grants needs the same, and a floor that's set before you look at a test's data. Which tests you cancel, and when, mustn't depend on the p-values either. Tests on overlapping data aren't independent, so [hold their reports](#rolling-windows).
 
 Both rules spread each deposit over the tests that follow it. Here the nth test gets
 
@@ -211,6 +220,7 @@ Saves:
 ## What's only tested
 - Over a run of tests, the shares add up to the spending sequence above and the thresholds match the published formulas, within the limits in NOTES.md. Smaller p-values never lead to lower thresholds.
 - In simulations, the false discovery rate stays under `alpha` with no floor, and false alarms stay within the bound above with one, even when half of the tests are cancelled unseen. The theorem itself is the papers', and doesn't cover a floor or cancelling.
+- On rolling windows of 4, 24 and 168 hours of normal noise, the false discovery rate stays under `alpha` if the reports are held.
 - With no floor, a long run gives the very answers that it did before there were floors. With a floor and nothing cancelled, it gives those that it did before there was `cancel`.
 - Settings round to the nearest unit, and `alpha`, `lambda` and `floor` have the defaults above.
 - A refusal of a setting, an unknown test or a bad p-value gives the right reason, and a warning has the right text.
