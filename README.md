@@ -24,6 +24,12 @@ fn main() {
 
 That starts a new series each time it's run. A real program has to [save its series](#surviving-a-restart), and carry on from it.
 
+**Report p-values in full, or round them up.** A p-value of 0 is a discovery at any threshold, and the package can't tell that it was rounded. Rounding to the nearest 0.001 raises about 4.5 false alarms in a year of hourly tests on noise. If k of n permutations are at least as extreme as your data, report (k + 1) / (n + 1), and never k / n.
+
+Such a p-value has a least value, such as 1 / 1,001 for 1,000 permutations, and can't meet a threshold below that. A quiet series soon gives such thresholds. A [floor](#the-floor) a little above the least value prevents it, such as 0.001 here, at the usual cost in false alarms, which is about nine a year of hourly tests. A floor of exactly the least value may be rounded to just below it.
+
+**If your tests share data,** as with a rolling window, [hold their reports](#rolling-windows).
+
 `stet run demo/main.stet` simulates a year of hourly tests. A fixed threshold of 0.05 raises 120 true alarms and 435 false ones, LORD 110 and none, and SAFFRON 119 and 3. It then shows a six-hour incident after a quiet year. LORD misses it with no floor. With a floor of 0.0001 it catches five of the six hours, and has raised one false alarm in the year.
 
 ## Calls
@@ -32,7 +38,7 @@ That starts a new series each time it's run. A real program has to [save its ser
 | `Series.lord(…)` | Starts a series in which every test pays its threshold, which is capped at `alpha`. |
 | `Series.saffron(…)` | Starts one in which a test pays its threshold / (1 − `lambda`), and is refunded if its p-value is at most `lambda`. Thresholds are capped at `lambda`. It usually finds more. |
 | `ask()` | Starts a test. Returns its number, its threshold, whether it's `on_floor` and any warning. |
-| `report(test, p_value)` | Returns the final verdict, the threshold, whether the test was `on_floor` when it was asked for, and any warning. A p-value at or below the threshold is a discovery. To abandon a test at its full price, report 1. It fails with `:unknown_test`, `:not_a_p_value` or `:already_decided(verdict)`. |
+| `report(test, p_value)` | Returns the final verdict, the threshold, whether the test was `on_floor` when it was asked for, and any warning. A p-value at or below the threshold is a discovery, so never round one down. To abandon a test at its full price, report 1. It fails with `:unknown_test`, `:not_a_p_value` or `:already_decided(verdict)`. |
 | `cancel(test)` | Decides a test that was [never run](#cancel-or-abandon) as no discovery, and returns all that it took from the allowance. It answers as `report` does, and fails with `:unknown_test` or `:already_decided(verdict)`. |
 | `verdict(test)`, `threshold(test)` | Return a decided test's verdict and a pending test's threshold, or else none. |
 | `pending_tests()`, `test_count`, `discovery_count()` | Say where the series stands. |
@@ -221,6 +227,7 @@ Saves:
 - Over a run of tests, the shares add up to the spending sequence above and the thresholds match the published formulas, within the limits in NOTES.md. Smaller p-values never lead to lower thresholds.
 - In simulations, the false discovery rate stays under `alpha` with no floor, and false alarms stay within the bound above with one, even when half of the tests are cancelled unseen. The theorem itself is the papers', and doesn't cover a floor or cancelling.
 - On rolling windows of 4, 24 and 168 hours of normal noise, the false discovery rate stays under `alpha` if the reports are held.
+- Noise seldom raises an alarm if its p-values are rounded up, or are (k + 1) / (n + 1).
 - With no floor, a long run gives the very answers that it did before there were floors. With a floor and nothing cancelled, it gives those that it did before there was `cancel`.
 - Settings round to the nearest unit, and `alpha`, `lambda` and `floor` have the defaults above.
 - A refusal of a setting, an unknown test or a bad p-value gives the right reason, and a warning has the right text.

@@ -317,7 +317,8 @@ pub fn Series.ask(edit self) -> Ticket {
 }
 
 // Decides a pending test, which is a discovery if its p-value is at or below its threshold. Tests
-// can be reported in any order. To abandon one, report a p-value of 1.
+// can be reported in any order. To abandon one, report a p-value of 1. Never round a p-value down,
+// since 0 is a discovery at any threshold.
 pub fn Series.report(edit self, test: Int, p_value: F64) -> Outcome fails BadReport {
   claim succeeds == ((old self).threshold(test) is not none and 0.0 <= p_value <= 1.0)
   claim if fails { identical(self, old self) }
