@@ -1,7 +1,7 @@
 # Notes
 
 ## Open questions
-- **What should cancelling a test on the floor return?** The ticket for `cancel` says that the whole price of the threshold goes back into the allowance. On the floor, part of that price was a grant, and rule 5 says that no granted unit ever reaches the allowance. Otherwise asking and cancelling over and over would make allowance out of nothing. So rule 5 is kept: just the stake goes back, and the grant is taken off `granted()`, as on a SAFFRON refund. Is that what you meant?
+None.
 
 ## Rules that must always hold
 1. My test's threshold is fixed before its result is known, and the result is judged by that threshold alone.
