@@ -61,7 +61,7 @@ A test whose threshold is capped still pays what the uncapped one would have cos
 | `floor` | 0 | No threshold is below this. It can be from 0 to the cap. |
 
 ## Rolling windows
-Tests on overlapping data aren't independent. One run of noise makes several discoveries in a row, and each pays for the next. **So hold each report until you've asked for every test that overlaps it.** If you test the last 24 hours each hour, report test i just after you ask for test i + 23. Then no threshold depends on a result that shares its data.
+Tests on overlapping data aren't independent. One run of noise makes several discoveries in a row, and each pays for the next. **So hold each report until you've asked for every test that overlaps it.** If you test the last 24 hours each hour, report test i just after you ask for test i + 23. Then no threshold depends on a result that shares its data. Ask on a fixed schedule, since you have already seen part of each window.
 
 **You can still raise an alarm at once,** by comparing the p-value with the ticket's `threshold`. If it's at or below that, `report` will call it a discovery. The series doesn't have the p-value until then, so save it with the series, and report that very number. Don't cancel a test once any of its window has been looked at.
 
