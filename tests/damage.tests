@@ -1,6 +1,6 @@
 // A damaged save has to be refused, unless it still reads as the series that was saved.
 import bytes
-import fdr { Series }
+import fdr { DamagedSave, Save, Series }
 import json
 import random
 
@@ -27,6 +27,13 @@ test "a save whose count of tests, alpha or discovery has changed is refused" {
   saved = json.encode(series)
   expect saved.count(good) == 1
   expect json.try_decode<Series>(saved.replace(good, bad)) is none
+}
+
+test "a Save whose count of tests has changed gives no series, and says that it's damaged" {
+  saved = json.encode(after(Series.lord(), List.filled(1000, 0.9)))
+  save = json.decode<Save>(saved.replace(`"test_count":1000`, `"test_count":1001`))
+  expect save.to_series() fails DamagedSave {}
+  _ = save.to_series() catch failure { expect "{failure}" == "a saved series is damaged" }
 }
 
 test "an undamaged save keeps its last verdict, and doesn't give that test's number out again" {

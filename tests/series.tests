@@ -19,6 +19,15 @@ test "a test spends its threshold, and a discovery refills the allowance" {
   expect series.test_count == 2 and series.discovery_count() == 2
 }
 
+test "a starting allowance of all of alpha leaves the first discovery nothing to earn" {
+  var series = Series.lord(starting_allowance: 0.05)
+  expect series.ask().threshold == 0.01428571428572 and series.allowance() == 0.03571428571428
+  expect series.report(1, 0.001).verdict == :discovery and series.allowance() == 0.03571428571428
+
+  expect series.ask().threshold == 0.007834101382496
+  expect series.report(2, 0.001).verdict == :discovery and series.allowance() == 0.077880184331784
+}
+
 test "a p-value that equals the threshold is a discovery, and the next float up isn't" {
   var series = Series.lord()
   a = series.ask()
@@ -74,6 +83,12 @@ test "a bad p-value leaves the test pending" {
   expect series.report(1, 1e-300).verdict == :discovery
 }
 
+test "a report with a bad p-value and an unknown test is refused for its p-value" {
+  var series = Series.lord()
+  expect series.report(7, 2.0) fails :not_a_p_value
+  expect series.report(7, 0.5) fails :unknown_test
+}
+
 test "a burst of discoveries doesn't lift LORD's threshold above alpha" {
   var series = Series.lord()
   for _ in 0..1000 { _ = series.ask() }
@@ -101,6 +116,17 @@ test "SAFFRON's threshold stops at lambda" {
   var series = Series.saffron(lambda: 0.3)
   for _ in 0..100 { _ = series.report(series.ask().test, 0.0) }
   expect series.ask().threshold == 0.3
+}
+
+test "lambda is SAFFRON's cap and its cutoff for a refund even when it's below alpha" {
+  var series = Series.saffron(lambda: 0.01)
+  expect series.set_floor(0.02) fails :floor
+  expect series.ask().threshold == 0.007071428571435
+  _ = series.report(1, 0.001)
+  expect series.allowance() == 0.05
+
+  expect series.ask().threshold == 0.01
+  expect series.report(2, 0.02).verdict == :no_discovery and series.allowance() == 0.03571428571428
 }
 
 test "a test that's left pending costs what one that finds nothing does" {
@@ -151,6 +177,14 @@ test "an exhausted allowance stays at zero, and gives thresholds of zero" {
   expect series.ask().threshold > 0.001
 }
 
+test "a p-value of 0, of either sign, is a discovery at a threshold of 0" {
+  var series = Series.lord(starting_allowance: 1e-15)
+  expect series.ask().threshold == 1e-15
+  expect series.ask().threshold == 0.0
+  expect series.report(2, each(0.0, -0.0)).verdict == :discovery
+  expect series.allowance() == 0.049999999999999 and series.ask().threshold == 0.01428571428572
+}
+
 test "settings are checked" {
   bad = each(0.0, 1e-16, 1.0, -0.05, 5.0, 0.0 / 0.0)
   expect Series.lord(alpha: bad) fails :alpha
@@ -161,6 +195,12 @@ test "settings are checked" {
   expect Series.lord(starting_allowance: 0.05).allowance() == 0.05
   expect Series.lord(warn_at: each(-0.1, 1.1, 0.0 / 0.0)) fails :warn_at
   expect Series.lord(alpha: 1e-15).allowance_units() == 1
+}
+
+test "of several bad settings, the same one is always named" {
+  expect Series.saffron(alpha: 0.0, lambda: 0.0) fails :lambda
+  expect Series.lord(warn_at: 2.0, warn_threshold: 2.0, floor: 2.0) fails :warn_at
+  expect Series.lord(warn_threshold: 2.0, floor: 2.0) fails :warn_threshold
 }
 
 test "settings are rounded to the nearest unit before they're checked" {

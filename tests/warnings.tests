@@ -57,6 +57,15 @@ test "the warning starts at warn_threshold, which is rounded to the nearest unit
   expect bytes.try_decode<Series>(bytes.encode(series)) == series
 }
 
+test "a warning's text gives a tiny threshold with an exponent" {
+  var series = Series.lord()
+  for _ in 0..1000 { _ = series.report(series.ask().test, 0.9) }
+  expect series.warning() is some(warning)
+    and "{warning}"
+      == "the allowance is nearly exhausted: 0.000715716860461 is left, with 0 tests pending"
+        + ", and the next threshold is 3.62244696e-7"
+}
+
 test "warn_threshold has to be from 0 to 1" {
   bad = each(-0.1, 1.1, 0.0 / 0.0)
   expect Series.lord(warn_threshold: bad) fails :warn_threshold
