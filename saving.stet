@@ -1,19 +1,21 @@
-// Saves a series with a checksum, and reads the saves that earlier versions wrote without one.
+// Saves a series, and reads every version's saves. They have had three layouts:
+// - An original save has `plan`, and no checksum.
+// - A checksummed save has `settings`, which adds warn_threshold, and a `checksum`.
+// - A floored save, which is what's written today, adds the floor and the grants.
 part of fdr
 
 // A series has to outlast its process, since starting again would grant a second allowance.
 pub Series is Json, Bytes { is_saved = true }
 
-// A series as it's written. Callers need it for the items of a list in bytes: before there were
-// checksums, such a list was written as a table, and only a list of plain records reads one. A
-// Series can't be such a record, since its checksum is worked out as it's written.
+// A series as it's written, in any layout. Callers need it for the items of a list in bytes: a list
+// of original saves was written as a table, and only a list of plain records reads one. A Series
+// can't be such a record, since its checksum is worked out as it's written.
 //
-// A save has `settings` and a `checksum`. One from an earlier version has just `plan` in their
-// place. The settings changed their name so that a damaged save can't lose its checksum and pass
-// for an earlier one. A format's `version` wouldn't do, since it isn't written when a series is
-// inside a caller's type that doesn't say `is_saved`.
+// `plan` became `settings` so that a damaged save can't lose its checksum and pass for an original
+// one. A format's `version` wouldn't do, since it isn't written when a series is inside a caller's
+// type that doesn't say `is_saved`.
 //
-// A save from before there were floors leaves out the floor and the grants, which are then 0.
+// The floor and the grants are 0 in a layout that has no place for them.
 pub type Save {
   plan: EarlierPlan?,
   settings: Plan?,
@@ -45,6 +47,8 @@ pub type Save {
 
 pub Save is Json, Bytes
 
+// The settings of an original save. This type, `earlier` and `is_earlier` all mean that layout, and
+// keep their names only because importers have recorded them (see AGENTS.md).
 data EarlierPlan { rule: Rule, alpha: Level, starting_allowance: Level, warn_at: Chance }
   where starting_allowance <= alpha
 
@@ -167,7 +171,7 @@ fn Series.checksum(self) -> Text {
   put_number(edit numbers, spent)
   put_number(edit numbers, forfeited)
 
-  // These are left out when they're all 0, which gives the checksum that earlier versions wrote.
+  // These are left out when they're all 0, which gives the checksum of a checksummed save.
   if @has_floor_or_grants() {
     for number in [floor_units, grants, spent_grants] { put_number(edit numbers, number) }
     for _, entry in pending { put_number(edit numbers, entry.grant) }

@@ -1,7 +1,7 @@
 // A damaged save has to be refused, unless it still reads as the series that was saved.
-import bytes
+import bytes { Bytes }
 import fdr { DamagedSave, Save, Series }
-import json
+import json { Json }
 import random
 
 fn after(take series: Series, p_values: [F64]) -> Series {
@@ -50,7 +50,7 @@ test "a save still reads with its keys in another order, and spaces between them
   expect json.decode<Series>(json.pretty(tree.json())).threshold(3) == 0.006183098080489
 }
 
-test "a save that has lost its checksum doesn't pass for one from an earlier version" {
+test "a save that has lost its checksum doesn't pass for an original one" {
   var tree = json.parse(json.encode(three_quiet_tests())).tree()
   expect tree.remove("checksum") is not none
   expect json.decode<Series>(tree.json()) fails json.Error { .. }
@@ -58,14 +58,14 @@ test "a save that has lost its checksum doesn't pass for one from an earlier ver
 
 pub type Format = json | bytes
 
-fn Format.write(self, series: Series) -> List<u8> {
+pub fn Format.write<T: Json + Bytes<bytes.Anywhere>>(self, value: T) -> List<u8> {
   match self {
-    :json => json.encode(series).into_bytes()
-    :bytes => bytes.encode(series)
+    :json => json.encode(value).into_bytes()
+    :bytes => bytes.encode(value)
   }
 }
 
-fn Format.read(self, saved: [u8]) -> Series? {
+pub fn Format.read(self, saved: [u8]) -> Series? {
   match self {
     :json => json.try_decode<Series>(try saved.utf8())
     :bytes => bytes.try_decode<Series>(saved)

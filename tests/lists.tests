@@ -4,7 +4,7 @@ import fdr { DamagedSave, Save, Series }
 import json { Json }
 import random
 import ./damage { Format, History }
-import ./forging { Earliest, Floorless, Raw }
+import ./helpers/layouts { Floored, Layout }
 import ./saving { unhex }
 
 fn restore(saves: [Save]) -> List<Series>? {
@@ -24,12 +24,12 @@ fn both_rules() -> List<Series> { [busy(Series.lord()), busy(Series.saffron())] 
 
 // Earlier versions saved these, so never write them again. The first has just the LORD series of
 // `both_rules`. Each version wrote the same bytes for an array or a Deque.
-const list_of_one: Str = embed "golden/list_of_one.hex"            // b0ef477
-const plain_list: Str = embed "golden/list.hex"                    // 7bb3811 and b0ef477
-const checksummed_list: Str = embed "golden/checksummed_list.hex"  // f3523be
-const floored_list: Str = embed "golden/floored_list.hex"          // 8d17260
+const original_list_of_one: Str = embed "golden/original_list_of_one.hex"  // b0ef477
+const original_list: Str = embed "golden/original_list.hex"                // 7bb3811 and b0ef477
+const checksummed_list: Str = embed "golden/checksummed_list.hex"          // f3523be
+const floored_list: Str = embed "golden/floored_list.hex"                  // 8d17260
 
-fn each_list() -> List<u8> { unhex(each(plain_list, checksummed_list, floored_list)) }
+fn each_list() -> List<u8> { unhex(each(original_list, checksummed_list, floored_list)) }
 
 fn expect_carries_on(take series: Series, pending: F64, allowance: F64, next: F64) {
   expect series.verdict(1) == :discovery
@@ -38,8 +38,8 @@ fn expect_carries_on(take series: Series, pending: F64, allowance: F64, next: F6
   expect ticket.test == 3 and ticket.threshold == next
 }
 
-test "a list of one series that was saved before there were checksums carries on" {
-  some([lord]) = read_list(unhex(list_of_one)) else panic("not read as one series")
+test "a list of one series in the original layout carries on" {
+  some([lord]) = read_list(unhex(original_list_of_one)) else panic("not read as one series")
   expect_carries_on(lord, 0.011059907834109, 0.031797235023027, 0.006183098080489)
 }
 
@@ -109,9 +109,9 @@ fn expect_all_read<T: Json + Bytes<bytes.Anywhere> + Copy + Owned>(
   format: Format,
   first: Series,
   second: Series,
-  write: fn(Series) -> T,
+  write: fn(Floored) -> T,
 ) {
-  old_value = hold(write(first), write(second))
+  old_value = hold(write(Floored.of_series(first)), write(Floored.of_series(second)))
   decoded = match format {
     :json => json.try_decode<Held<Series, Save>>(json.encode(old_value))
     :bytes => bytes.try_decode<Held<Series, Save>>(bytes.encode(old_value))
@@ -131,46 +131,42 @@ fn expect_all_read<T: Json + Bytes<bytes.Anywhere> + Copy + Owned>(
   expect json.decode<Held<Series, Series>>(json.encode(old_value)) == expected
 }
 
-type Version = earliest | floorless | floored
-
-// Leaves out the settings that this version didn't have.
-fn Version.series(self, history: History) -> Series {
-  match self {
-    :earliest => History { ..history, warn_threshold: none, floor_share: none }.series()
-    :floorless => History { ..history, floor_share: none }.series()
+// Leaves out the settings that this layout has no place for.
+fn series_for(layout: Layout, history: History) -> Series {
+  match layout {
+    :original => History { ..history, warn_threshold: none, floor_share: none }.series()
+    :checksummed => History { ..history, floor_share: none }.series()
     :floored => history.series()
   }
 }
 
 // A Box is written as a stand-in is, so a list of them isn't a table.
 test "whichever version saved a series, and whatever holds it, it reads as that series" (
-  version: Version,
+  layout: Layout,
   format: Format,
   a: History,
   b: History,
 ) {
-  first = version.series(a)
-  second = version.series(b)
-  match version {
-    :earliest => expect_all_read(format, first, second, series => Earliest.of_series(series))
-    :floorless =>
-      expect_all_read(format, first, second, series => Box.of(Floorless.of_series(series)))
-    :floored => expect_all_read(format, first, second, series => Box.of(Raw.of_series(series)))
+  first = series_for(layout, a)
+  second = series_for(layout, b)
+  match layout {
+    :original => expect_all_read(format, first, second, save => save.to_original())
+    :checksummed => expect_all_read(format, first, second, save => Box.of(save.to_checksummed()))
+    :floored => expect_all_read(format, first, second, save => Box.of(save))
   }
 }
 
 // Otherwise the test above could pass on layouts that no version ever wrote.
 test "the tests' layouts give the very bytes that each version wrote" {
-  all = both_rules()
-  expect bytes.encode(all.map(series => Earliest.of_series(series))) == unhex(plain_list)
-  expect bytes.encode(all.map(series => Box.of(Floorless.of_series(series))))
-    == unhex(checksummed_list)
-  expect bytes.encode(all.map(series => Box.of(Raw.of_series(series)))) == unhex(floored_list)
+  saves = both_rules().map(series => Floored.of_series(series))
+  expect bytes.encode(saves.map(save => save.to_original())) == unhex(original_list)
+  expect bytes.encode(saves.map(save => Box.of(save.to_checksummed()))) == unhex(checksummed_list)
+  expect bytes.encode(saves.map(save => Box.of(save))) == unhex(floored_list)
 }
 
 // README.md gives this limit.
 test "a list of series that's in a table is refused unless it's read as a list of Save" {
-  saved = each(unhex(plain_list), bytes.encode(both_rules().map(series => series.to_save())))
+  saved = each(unhex(original_list), bytes.encode(both_rules().map(series => series.to_save())))
   expect bytes.try_decode<List<Series>>(saved) is none
   expect read_list(saved) == both_rules()
 }
@@ -195,7 +191,7 @@ fn each_bit_flipped(take saved: List<u8>, check: fn([u8])) {
 }
 
 test "with any one bit flipped, a list that has checksums is refused or reads the same" {
-  all = read_list(unhex(plain_list)) else panic("refused")
+  all = read_list(unhex(original_list)) else panic("refused")
   saved = each(
     bytes.encode(all.map(series => series.to_save())),
     bytes.encode(all),
@@ -208,7 +204,7 @@ test "with any one bit flipped, a list that has checksums is refused or reads th
 }
 
 test "a series keeps its protection beside a Save that still has no checksum" {
-  var saves = bytes.try_decode<List<Save>>(unhex(plain_list)) else panic("refused")
+  var saves = bytes.try_decode<List<Save>>(unhex(original_list)) else panic("refused")
   saves[1] = saves[1].to_series().to_save()
   all = both_rules()
   expect read_list(bytes.encode(saves)) == all

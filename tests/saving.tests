@@ -6,7 +6,7 @@ import sim
 import tasks
 import ./damage { Format }
 import ./floor
-import ./forging { Form }
+import ./helpers/layouts { Floored, Layout }
 
 // Test 1 is a discovery, test 2 found nothing and test 3 is pending.
 fn busy_series(warn_threshold: F64? = none) -> Series {
@@ -27,19 +27,25 @@ test "a restored series keeps its verdicts and its pending thresholds" {
 
 // The first version of the package saved these after the calls in `busy_series`. Users have saves
 // like them, so never write them again.
-const lord_json: Str = embed "golden/lord.json"
-const lord_hex: Str = embed "golden/lord.hex"
-const saffron_json: Str = embed "golden/saffron.json"
-const saffron_hex: Str = embed "golden/saffron.hex"
+const original_lord_json: Str = embed "golden/original_lord.json"
+const original_lord_hex: Str = embed "golden/original_lord.hex"
+const original_saffron_json: Str = embed "golden/original_saffron.json"
+const original_saffron_hex: Str = embed "golden/original_saffron.hex"
 
 pub fn unhex(hex: Str) -> List<u8> { codec.from_hex(hex.trim()) else panic("not hex") }
 
 fn from_hex(hex: Str) -> Series { bytes.try_decode<Series>(unhex(hex)) else panic("refused") }
 
-test "a series that the first version saved carries on" {
+test "a series from an original save carries on" {
   (as_json, as_hex, pending, allowance, next) = each(
-    (lord_json, lord_hex, 0.002266047389244, 0.036674044776639, 0.00854992551473),
-    (saffron_json, saffron_hex, 0.001133023694622, 0.043816901919503, 0.005887865983172),
+    (original_lord_json, original_lord_hex, 0.002266047389244, 0.036674044776639, 0.00854992551473),
+    (
+      original_saffron_json,
+      original_saffron_hex,
+      0.001133023694622,
+      0.043816901919503,
+      0.005887865983172,
+    ),
   )
 
   var series = each(json.decode<Series>(as_json), from_hex(as_hex))
@@ -49,20 +55,20 @@ test "a series that the first version saved carries on" {
   expect ticket.test == 4 and ticket.threshold == next
 }
 
-test "a series that the first version saved is protected once it's saved again" {
+test "a series from an original save is protected once it's saved again" {
   series = each(
-    json.decode<Series>(lord_json),
-    json.decode<Series>(saffron_json),
-    from_hex(lord_hex),
-    from_hex(saffron_hex),
+    json.decode<Series>(original_lord_json),
+    json.decode<Series>(original_saffron_json),
+    from_hex(original_lord_hex),
+    from_hex(original_saffron_hex),
   )
 
   damage.expect_every_bit_harmless(each(Format.all), series)
 }
 
-test "a series from an earlier save gets the default warn_threshold for its alpha" {
+test "a series from an original save gets the default warn_threshold for its alpha" {
   saved = json.encode(Series.lord(alpha: 0.123456789012345, warn_threshold: 0.5))
-  restored = each(Form.earlier_json, Form.earlier_bytes).read_forged(saved)
+  restored = Layout.original.read_forged(each(Format.all), saved)
   expect restored == Series.lord(alpha: 0.123456789012345, warn_threshold: 0.00000246913578)
 }
 
@@ -70,21 +76,21 @@ test "a series from an earlier save gets the default warn_threshold for its alph
 const checksummed_json: Str = embed "golden/checksummed.json"
 const checksummed_hex: Str = embed "golden/checksummed.hex"
 
-test "a series that was saved with a checksum still reads" {
+test "a series from a checksummed save still reads" {
   expect each(json.decode<Series>(checksummed_json), from_hex(checksummed_hex))
     == busy_series(warn_threshold: 0.00001)
 }
 
-test "with any one bit flipped, an earlier save with a checksum is refused or reads the same" {
+test "with any one bit flipped, a checksummed save is refused or reads the same" {
   series = busy_series(warn_threshold: 0.00001)
   damage.expect_every_bit_harmless_in(copy checksummed_json.bytes, :json, series)
   damage.expect_every_bit_harmless_in(unhex(checksummed_hex), :bytes, series)
 }
 
-test "every earlier save reads with no floor and nothing granted, and can then be given a floor" {
+test "an original or checksummed save reads with no floor or grants, and can be given a floor" {
   (as_json, as_hex, pending) = each(
-    (lord_json, lord_hex, 0.002266047389244),
-    (saffron_json, saffron_hex, 0.001133023694622),
+    (original_lord_json, original_lord_hex, 0.002266047389244),
+    (original_saffron_json, original_saffron_hex, 0.001133023694622),
     (checksummed_json, checksummed_hex, 0.001133023694622),
   )
 
@@ -99,8 +105,8 @@ test "every earlier save reads with no floor and nothing granted, and can then b
 
 test "a pending test in any earlier save can be cancelled, and gets back just its stake" {
   (as_json, as_hex, number, stake, granted) = each(
-    (lord_json, lord_hex, 3, 2_266_047_389_244, 0),
-    (saffron_json, saffron_hex, 3, 2_266_047_389_244, 0),
+    (original_lord_json, original_lord_hex, 3, 2_266_047_389_244, 0),
+    (original_saffron_json, original_saffron_hex, 3, 2_266_047_389_244, 0),
     (checksummed_json, checksummed_hex, 3, 2_266_047_389_244, 0),
     (floored_json, floored_hex, 2, 3_917_050_691_253, 12_857_142_857_136),
   )
@@ -114,8 +120,8 @@ test "a pending test in any earlier save can be cancelled, and gets back just it
   expect json.decode<Series>(json.encode(series)) == series
 }
 
-test "an earlier save can't gain a floor or a grant" {
-  saved = each(lord_json, saffron_json, checksummed_json)
+test "an original or checksummed save can't gain a floor or a grant" {
+  saved = each(original_lord_json, original_saffron_json, checksummed_json)
   added = each(`"floor":1,`, `"granted":"1",`, `"granted":"1","spent_grants":"1",`)
   expect json.try_decode<Series>(saved.replace(`"spent":`, "{added}\"spent\":")) is none
 }
@@ -132,7 +138,7 @@ fn granted_series() -> Series {
 const floored_json: Str = embed "golden/floored.json"
 const floored_hex: Str = embed "golden/floored.hex"
 
-test "a series that was saved with a floor and grants still reads" {
+test "a series from a floored save still reads, with its floor and grants" {
   expect each(json.decode<Series>(floored_json), from_hex(floored_hex)) == granted_series()
 }
 
@@ -145,13 +151,16 @@ test "with any one bit flipped, a save with grants is refused or reads as the sa
 
 test "a save with a floor or grants doesn't read without its checksum" {
   series = each(Series.lord(floor: 1e-15), floor.floor_raised_and_lowered())
-  expect each(Form.earlier_json, Form.earlier_bytes).read_forged(json.encode(series)) is none
+  save = Floored.of_series(series)
+  as_if_original = Floored { ..save, plan: save.to_original().plan, settings: none, checksum: none }
+  format = each(Format.all)
+  expect format.read(format.write(as_if_original)) is none
 }
 
 data Monitor is Json, Bytes { name: Text, series: Series }
 
-test "a series inside a caller's own type reads from an earlier save, and is then protected" {
-  monitor = json.decode<Monitor>("\{\"name\":\"disk\",\"series\":{saffron_json}}")
+test "a series inside a caller's own type reads from an original save, and is then protected" {
+  monitor = json.decode<Monitor>("\{\"name\":\"disk\",\"series\":{original_saffron_json}}")
   expect monitor.series == busy_series()
   expect bytes.try_decode<Monitor>(bytes.encode(monitor)) == monitor
 
@@ -194,7 +203,8 @@ test "a restart changes no later answer" (uses_lord: Bool, steps: List<Step>) {
 // Without this, the two tests below could pass just because their forgeries are badly made.
 test "a forged save reads if it keeps the rules" {
   forged = json.encode(busy_series()).replace(`"test_count":3`, `"test_count":4`)
-  expect each(Form.all).read_forged(forged) is some(series) and series.test_count == 4
+  expect each(Layout.all).read_forged(each(Format.all), forged) is some(series)
+    and series.test_count == 4
 }
 
 test "a saved series whose accounts don't add up is refused" {
@@ -216,7 +226,7 @@ test "a saved series whose accounts don't add up is refused" {
   )
 
   expect saved.count(good) == 1
-  expect each(Form.all).read_forged(saved.replace(good, bad)) is none
+  expect each(Layout.all).read_forged(each(Format.all), saved.replace(good, bad)) is none
 }
 
 // After a burst of discoveries a stake pays for far more than the cap, so the accounts still add up
@@ -233,14 +243,15 @@ test "a saved series whose pending threshold is past the cap is refused" {
   _ = series.ask()
 
   saved = json.encode(series)
-  form = each(Form.all)
+  layout = each(Layout.all)
+  format = each(Format.all)
   expect json.decode<Series>(saved).threshold(1001) == series.threshold(1001)
-  expect form.read_forged(saved) == series
+  expect layout.read_forged(format, saved) == series
   expect saved.count("\"threshold\":{cap},") == 1
 
   raised = each(cap + 1, 1_000_000_000_000_000)
   forged = saved.replace("\"threshold\":{cap},", "\"threshold\":{raised},")
-  expect form.read_forged(forged) is none
+  expect layout.read_forged(format, forged) is none
 }
 
 // Makes each change in the series' save, gives it a correct checksum, and reads it.
@@ -251,7 +262,7 @@ fn forge(series: Series, changes: [(Str, Str)]) -> Series? {
     saved = saved.replace(good, bad)
   }
 
-  each(Form.new_json, Form.new_bytes).read_forged(saved)
+  Layout.floored.read_forged(each(Format.all), saved)
 }
 
 test "a saved floor can reach the cap, but not pass it" {
@@ -326,10 +337,10 @@ test "grants are counted up to the most that an i128 holds, and ask panics rathe
   expect tasks.isolated(() => ask_a_copy(series)) fails tasks.StopReport { .. }
 }
 
-// An earlier save has no checksum, so damage can still change a test's number.
+// An original save has no checksum, so damage can still change a test's number.
 test "damaged bytes never change a pending threshold or the allowance" {
   series = busy_series()
-  var saved = each(bytes.encode(series), unhex(saffron_hex))
+  var saved = each(bytes.encode(series), unhex(original_saffron_hex))
   expect bytes.try_decode<Series>(saved) == series
   for at in 0..saved.size {
     expect bytes.try_decode<Series>(saved[..at]) is none
