@@ -2,6 +2,7 @@ import bytes
 import fdr { Outcome, Series, Warning }
 import json
 import random
+import ./helpers/samples { after_burst }
 
 test "a cancelled test is no discovery, costs nothing and keeps its number" {
   (new, threshold) = each((Series.lord(), 0.007142857142864), (Series.saffron(), 0.003571428571432))
@@ -87,9 +88,7 @@ test "the warning is as things stand after the cancel" {
 }
 
 test "a capped test gets back what it staked beyond its price" {
-  var series = Series.lord()
-  for _ in 0..10 { _ = series.ask() }
-  for number in 1..=10 { _ = series.report(number, 0.0) }
+  var series = after_burst(Series.lord(), 10)
   expect series.allowance() == 0.481921187016654
   expect series.ask().threshold == 0.05 and series.allowance() == 0.345911179015236
   expect series.cancel(11).threshold == 0.05 and series.allowance() == 0.481921187016654

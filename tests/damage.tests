@@ -3,11 +3,7 @@ import bytes { Bytes }
 import fdr { DamagedSave, Save, Series }
 import json { Json }
 import random
-
-fn after(take series: Series, p_values: [F64]) -> Series {
-  for p_value in p_values { _ = series.report(series.ask().test, p_value) }
-  series
-}
+import ./helpers/samples { History, after }
 
 fn three_quiet_tests() -> Series { after(Series.lord(), [0.9, 0.9, 0.9]) }
 
@@ -94,44 +90,6 @@ pub fn expect_every_bit_harmless_in(take saved: List<u8>, format: Format, series
 test "with any one bit flipped, a save is refused or reads as the same series" {
   series = each(three_quiet_tests(), third_test_pending(), after(Series.saffron(), [0.001, 0.9]))
   expect_every_bit_harmless(each(Format.all), series)
-}
-
-// Each of these tests is asked for, and then reported with that p-value or left pending.
-pub table Trial | p_value: F64? {
-  discovery     | 0.0
-  candidate     | 0.2
-  noise         | 1.0
-  pending       | none
-}
-
-pub type Percent = Int where 1 <= it <= 99
-pub type Trials = List<Trial> where it.size <= 12
-
-pub data History {
-  alpha: Percent,
-  lambda: Percent?,
-  warn_at: Percent,
-  warn_threshold: Percent?,
-  trials: Trials,
-  floor_share: Percent?,  // Of the cap.
-}
-
-pub fn History.series(self) -> Series {
-  alpha = F64(@alpha) / 100.0
-  warn_at = F64(@warn_at) / 100.0
-  warn_threshold = @warn_threshold.map(percent => F64(percent) / 100.0)
-  var series = match @lambda {
-    some(lambda) => Series.saffron(alpha, none, warn_at, F64(lambda) / 100.0, warn_threshold)
-    none => Series.lord(alpha, none, warn_at, warn_threshold)
-  }
-
-  series.set_floor(F64((@floor_share else 0) * (@lambda else @alpha)) / 10_000.0)
-  for trial in @trials {
-    number = series.ask().test
-    if trial.p_value is some(p_value) { _ = series.report(number, p_value) }
-  }
-
-  series
 }
 
 type Damage = flip | digit | overwrite | cut | repeat

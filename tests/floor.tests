@@ -1,8 +1,9 @@
 import bytes
 import crc
-import fdr { Series }
+import fdr { Series, Ticket }
 import json
 import random
+import ./helpers/samples { floor_raised_and_lowered, granted_series, run_tests }
 
 // A digest of every answer in a long run, with overlapping tests and a quiet spell in the middle.
 fn digest_of_answers(take series: Series) -> Text {
@@ -34,31 +35,24 @@ test "a series with a floor, in which nothing is cancelled, gives every answer a
   expect digest_of_answers(Series.saffron(floor: 0.0001)) == "a6349af34e4e36c8"
 }
 
-// Runs tests that find nothing. Returns the number of the first that was on the floor, or else 0.
-fn run_quietly(edit series: Series, count: Int) -> Int {
-  var first_on_floor = 0
-  for _ in 0..count {
-    ticket = series.ask()
-    expect ticket.threshold >= series.floor()
-    expect series.report(ticket.test, 0.9).on_floor == ticket.on_floor
-    if ticket.on_floor and first_on_floor == 0 { first_on_floor = ticket.test }
-  }
-
-  first_on_floor
+fn first_on_floor(tickets: [Ticket]) -> Int? {
+  tickets.first_where(ticket => ticket.on_floor)?.test
 }
 
 test "after a quiet year LORD still listens at its floor, and a discovery lifts it off" {
   var series = Series.lord(floor: 0.0001), unfloored = Series.lord()
-  expect run_quietly(edit series, 24) == 24 and series.granted() == 0.000004859218044
+  expect first_on_floor(run_tests(edit series, 24, 0.9)) == 24
+  expect series.granted() == 0.000004859218044
 
-  _ = run_quietly(edit series, 301)
+  _ = run_tests(edit series, 301, 0.9)
   expect series.warning() is none
   warned = series.ask()
   expect warned.test == 326 and warned.warning?.next_threshold == 0.0001
   _ = series.report(326, 0.9)
 
-  _ = run_quietly(edit series, 8760 - 326)
-  expect run_quietly(edit unfloored, 8760) == 0 and unfloored.granted_units() == 0
+  _ = run_tests(edit series, 8760 - 326, 0.9)
+  expect first_on_floor(run_tests(edit unfloored, 8760, 0.9)) is none
+  expect unfloored.granted_units() == 0
   expect series.allowance() == 0.000241234311951 and unfloored.allowance() == series.allowance()
   expect series.granted() == 0.869318064705880 and series.granted_units() == 869_318_064_705_880
 
@@ -70,7 +64,8 @@ test "after a quiet year LORD still listens at its floor, and a discovery lifts 
 
 test "SAFFRON reaches the floor sooner, and is granted the floor's higher price" {
   var series = Series.saffron(floor: 0.0001)
-  expect run_quietly(edit series, 8760) == 15 and series.granted() == 1.743534666206483
+  expect first_on_floor(run_tests(edit series, 8760, 0.9)) == 15
+  expect series.granted() == 1.743534666206483
 }
 
 test "a refund returns just the stake, and cancels the grant" {
@@ -119,22 +114,9 @@ test "a floor is rounded to the nearest unit before it's checked" {
 }
 
 test "a save keeps the floor and the grants" {
-  var series = Series.saffron(floor: 0.01)
-  _ = series.report(series.ask().test, 0.9)
-  _ = series.ask()
+  series = granted_series()
   expect json.decode<Series>(json.encode(series)) == series
   expect bytes.try_decode<Series>(bytes.encode(series)) == series
-}
-
-// Three tests are pending, and the second was asked for under a floor of 0.02.
-pub fn floor_raised_and_lowered() -> Series {
-  var series = Series.lord()
-  expect series.ask().threshold == 0.007142857142864
-  series.set_floor(0.02)
-  expect series.ask().threshold == 0.02
-  series.set_floor(0.0)
-  expect series.ask().threshold == 0.002266047389244
-  series
 }
 
 test "a change of floor affects only later tests, even across a save" {
@@ -170,8 +152,8 @@ test "set_floor takes a floor up to the cap, and a refusal changes nothing" {
 
 test "a floor above warn_threshold lifts the warning about a tiny threshold, and spends nothing" {
   var series = Series.lord()
-  for _ in 0..110 { _ = series.report(series.ask().test, 0.0) }
-  _ = run_quietly(edit series, 20_000)
+  _ = run_tests(edit series, 110, 0.0)
+  _ = run_tests(edit series, 20_000, 0.9)
 
   for (floor, next, is_warned) in [
     (0.0, 0.000000892950596, true),

@@ -3,10 +3,10 @@
 // touched.
 import fdr { Series }
 import json
+import ./helpers/samples { Percent, fraction }
 
 const one = 1_000_000_000_000_000
 
-type Percent = Int where 1 <= it <= 99
 type Share = Int where 0 <= it <= 100
 
 // `finish` picks a pending test, and gives it a p-value. `cancel` picks one too. `set_floor` gives
@@ -23,8 +23,8 @@ test "grants are just what the floor costs beyond the stakes, and never reach th
 ) {
   advance: F64? = if starts_poor { 1e-15 } else { none }
   var series = match lambda {
-    some(cutoff) => Series.saffron(F64(alpha) / 100.0, advance, lambda: F64(cutoff) / 100.0)
-    none => Series.lord(F64(alpha) / 100.0, advance)
+    some(cutoff) => Series.saffron(fraction(alpha), advance, lambda: fraction(cutoff))
+    none => Series.lord(fraction(alpha), advance)
   }
 
   var twin = copy series, floor = 0, ledger = List<Entry>()

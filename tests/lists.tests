@@ -3,8 +3,9 @@ import bytes { Bytes }
 import fdr { DamagedSave, Save, Series }
 import json { Json }
 import random
-import ./damage { Format, History }
+import ./damage { Format }
 import ./helpers/layouts { Floored, Layout }
+import ./helpers/samples { History }
 import ./saving { unhex }
 
 fn restore(saves: [Save]) -> List<Series>? {

@@ -4,6 +4,7 @@
 // threshold. Nor is cancelling, which both rules count as SAFFRON does a refund.
 import fdr { Series, Verdict }
 import random
+import ./helpers/samples { Percent, fraction }
 
 // The package rounds each of 16 pots to whole units of 1e-15, at each deposit and each test.
 const rounding = 1e-13
@@ -100,10 +101,6 @@ table Result | p_value: F64 {
 
 // `finish` picks one of the pending tests, and `run` asks and reports at once.
 type Step = start | finish(u8, Result) | run(Result)
-
-type Percent = Int where 1 <= it <= 99
-
-fn fraction(percent: Percent) -> F64 { F64(percent) / 100.0 }
 
 // Takes a series through the steps. It checks each verdict, and hands each threshold to `check`
 // with the history that came before it.

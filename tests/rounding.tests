@@ -1,14 +1,10 @@
 // P-values that were rounded, or that come from a count of permutations.
 import fdr { Series }
 import random
-
-fn after_ten_quiet_tests(take series: Series) -> Series {
-  for _ in 0..10 { _ = series.report(series.ask().test, 1.0) }
-  series
-}
+import ./helpers/samples { after }
 
 test "below a p-value's least value, a threshold is met only by a p-value of 0" {
-  var series = after_ten_quiet_tests(Series.lord())
+  var series = after(Series.lord(), [1.0; 10])
   ticket = series.ask()
   expect ticket.test == 11 and ticket.threshold == 0.000295722287129
   p_value = each(0.0004, 0.001, 1.0 / 1001.0, 0.0)
@@ -17,7 +13,7 @@ test "below a p-value's least value, a threshold is met only by a p-value of 0" 
 
 test "a floor a little above the least p-value lets it be a discovery" {
   (floor, least) = each((0.001, 1.0 / 1001.0), (0.000334, 1.0 / 3000.0))
-  var series = after_ten_quiet_tests(Series.lord(floor: floor))
+  var series = after(Series.lord(floor: floor), [1.0; 10])
   ticket = series.ask()
   expect ticket.test == 11 and ticket.threshold == floor
   expect series.report(11, least).verdict == :discovery
@@ -25,7 +21,7 @@ test "a floor a little above the least p-value lets it be a discovery" {
 
 // A floor is rounded to whole units, so it can end up just below the number that was given.
 test "a floor of exactly the least p-value may not be enough" {
-  var series = after_ten_quiet_tests(Series.lord(floor: 1.0 / 3000.0))
+  var series = after(Series.lord(floor: 1.0 / 3000.0), [1.0; 10])
   expect series.report(series.ask().test, 1.0 / 3000.0).verdict == :no_discovery
 }
 

@@ -5,17 +5,8 @@ import json { Json }
 import sim
 import tasks
 import ./damage { Format }
-import ./floor
 import ./helpers/layouts { Floored, Layout }
-
-// Test 1 is a discovery, test 2 found nothing and test 3 is pending.
-fn busy_series(warn_threshold: F64? = none) -> Series {
-  var series = Series.saffron(warn_threshold: warn_threshold)
-  for _ in 0..3 { _ = series.ask() }
-  _ = series.report(1, 0.001)
-  _ = series.report(2, 0.9)
-  series
-}
+import ./helpers/samples { after_burst, busy_series, floor_raised_and_lowered, granted_series }
 
 test "a restored series keeps its verdicts and its pending thresholds" {
   var series = json.decode<Series>(json.encode(busy_series()))
@@ -126,14 +117,6 @@ test "an original or checksummed save can't gain a floor or a grant" {
   expect json.try_decode<Series>(saved.replace(`"spent":`, "{added}\"spent\":")) is none
 }
 
-// Test 1 found nothing and test 2 is pending. Both are on the floor.
-fn granted_series() -> Series {
-  var series = Series.saffron(floor: 0.01)
-  _ = series.report(series.ask().test, 0.9)
-  _ = series.ask()
-  series
-}
-
 // The first version with floors saved these.
 const floored_json: Str = embed "golden/floored.json"
 const floored_hex: Str = embed "golden/floored.hex"
@@ -145,12 +128,12 @@ test "a series from a floored save still reads, with its floor and grants" {
 test "with any one bit flipped, a save with grants is refused or reads as the same series" {
   var one_pending = Series.saffron(floor: 0.01)
   _ = one_pending.ask()
-  series = each(one_pending, floor.floor_raised_and_lowered(), granted_series())
+  series = each(one_pending, floor_raised_and_lowered(), granted_series())
   damage.expect_every_bit_harmless(each(Format.all), series)
 }
 
 test "a save with a floor or grants doesn't read without its checksum" {
-  series = each(Series.lord(floor: 1e-15), floor.floor_raised_and_lowered())
+  series = each(Series.lord(floor: 1e-15), floor_raised_and_lowered())
   save = Floored.of_series(series)
   as_if_original = Floored { ..save, plan: save.to_original().plan, settings: none, checksum: none }
   format = each(Format.all)
@@ -237,9 +220,7 @@ test "a saved series whose pending threshold is past the cap is refused" {
     (Series.saffron(lambda: 0.3), 300_000_000_000_000),
   )
 
-  var series = copy new
-  for _ in 0..1000 { _ = series.ask() }
-  for number in 1..=1000 { _ = series.report(number, 0.0) }
+  var series = after_burst(new, 1000)
   _ = series.ask()
 
   saved = json.encode(series)
@@ -272,7 +253,7 @@ test "a saved floor can reach the cap, but not pass it" {
 }
 
 test "a saved threshold on the floor has to agree with its stake and grant" {
-  series = floor.floor_raised_and_lowered()
+  series = floor_raised_and_lowered()
   expect forge(series, []) == series
   forged = each(30_000_000_000_000, 20_000_000_000_001, 19_999_999_999_999)
   expect forge(series, [(`"threshold":20000000000000`, "\"threshold\":{forged}")]) is none

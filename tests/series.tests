@@ -1,4 +1,5 @@
 import fdr { Series }
+import ./helpers/samples { after_burst, run_tests }
 
 test "a test spends its threshold, and a discovery refills the allowance" {
   var series = Series.lord(alpha: 0.1)
@@ -39,7 +40,7 @@ test "a p-value that equals the threshold is a discovery, and the next float up 
 test "a pending test keeps its threshold while others make discoveries" {
   var series = Series.lord()
   slow = series.ask()
-  for _ in 0..20 { _ = series.report(series.ask().test, 0.0) }
+  _ = run_tests(edit series, 20, 0.0)
   expect series.ask().threshold > 0.02 > slow.threshold
   expect series.threshold(slow.test) == slow.threshold and series.verdict(slow.test) is none
 
@@ -90,9 +91,7 @@ test "a report with a bad p-value and an unknown test is refused for its p-value
 }
 
 test "a burst of discoveries doesn't lift LORD's threshold above alpha" {
-  var series = Series.lord()
-  for _ in 0..1000 { _ = series.ask() }
-  for number in 1..=1000 { _ = series.report(number, 0.0) }
+  var series = after_burst(Series.lord(), 1000)
   expect series.ask().threshold == 0.05
 }
 
@@ -114,7 +113,7 @@ test "SAFFRON holds a pending test's stake, and returns it only for a p-value up
 
 test "SAFFRON's threshold stops at lambda" {
   var series = Series.saffron(lambda: 0.3)
-  for _ in 0..100 { _ = series.report(series.ask().test, 0.0) }
+  _ = run_tests(edit series, 100, 0.0)
   expect series.ask().threshold == 0.3
 }
 
@@ -213,10 +212,8 @@ test "settings are rounded to the nearest unit before they're checked" {
 
 test "even with the loosest settings, an abandoned test is no discovery and gets no refund" {
   loosest = 0.999999999999999
-  var series =
-    each(Series.lord(loosest, loosest), Series.saffron(loosest, loosest, lambda: loosest))
-  for _ in 0..1000 { _ = series.ask() }
-  for number in 1..=1000 { _ = series.report(number, 0.0) }
+  new = each(Series.lord(loosest, loosest), Series.saffron(loosest, loosest, lambda: loosest))
+  var series = after_burst(new, 1000)
 
   ticket = series.ask()
   held = series.allowance_units()

@@ -1,6 +1,7 @@
 import bytes
 import fdr { Series, Ticket }
 import json
+import ./helpers/samples { after_burst, run_tests }
 
 // Runs tests that find nothing, until an `ask` warns. That test is reported too.
 fn run_until_warned(edit series: Series) -> Ticket {
@@ -59,7 +60,7 @@ test "the warning starts at warn_threshold, which is rounded to the nearest unit
 
 test "a warning's text gives a tiny threshold with an exponent" {
   var series = Series.lord()
-  for _ in 0..1000 { _ = series.report(series.ask().test, 0.9) }
+  _ = run_tests(edit series, 1000, 0.9)
   expect series.warning() is some(warning)
     and "{warning}"
       == "the allowance is nearly exhausted: 0.000715716860461 is left, with 0 tests pending"
@@ -87,9 +88,7 @@ test "the next threshold is given even when there's no warning" {
 }
 
 test "the next threshold stops at the cap" {
-  var series = Series.lord(warn_threshold: 0.05)
-  for _ in 0..1000 { _ = series.ask() }
-  for number in 1..=1000 { _ = series.report(number, 0.0) }
+  series = after_burst(Series.lord(warn_threshold: 0.05), 1000)
   expect series.warning()?.next_threshold == 0.05
 }
 
