@@ -1,7 +1,7 @@
-import bytes
 import fdr { Outcome, Series, Warning }
 import json
 import random
+import ./helpers/formats { Format }
 import ./helpers/samples { after_burst }
 
 test "a cancelled test is no discovery, costs nothing and keeps its number" {
@@ -39,23 +39,14 @@ test "an outage still costs its full price if its tests are abandoned" {
   expect series.allowance() == 0.012483177349585 and series.next_threshold() == 0.000454229867508
 }
 
-type Restart = no_restart | from_json | from_bytes
-
-fn Restart.apply(self, take series: Series) -> Series {
-  match self {
-    :no_restart => series
-    :from_json => json.decode<Series>(json.encode(series))
-    :from_bytes => bytes.try_decode<Series>(bytes.encode(series)) else panic("refused")
-  }
-}
-
-// Test 1 is cancelled, test 2 finds nothing, test 3 is a discovery and test 4 is left pending.
-fn cancel_first_of_three(before: Restart, after: Restart) -> Series {
+// Test 1 is cancelled, test 2 finds nothing, test 3 is a discovery and test 4 is left pending. The
+// series is restarted before or after the cancel if it's given a format for that.
+fn cancel_first_of_three(before: Format?, after: Format?) -> Series {
   var series = Series.lord()
   for _ in 0..3 { _ = series.ask() }
-  series = before.apply(series)
+  if before is some(format) { series = format.restart(series) }
   _ = series.cancel(1)
-  series = after.apply(series)
+  if after is some(format) { series = format.restart(series) }
 
   expect series.allowance() == 0.018816901919503
   expect series.ask().threshold == 0.004632874823487
@@ -65,12 +56,12 @@ fn cancel_first_of_three(before: Restart, after: Restart) -> Series {
 }
 
 test "other pending tests keep their thresholds, even across a save before or after the cancel" {
-  series = cancel_first_of_three(each(Restart.all), each(Restart.all))
+  series = cancel_first_of_three(each(none, :json, :bytes), each(none, :json, :bytes))
   expect series.allowance() == 0.039184027096016
 }
 
 test "an unknown or decided test is refused as its report would be, and nothing changes" {
-  var series = cancel_first_of_three(:no_restart, :no_restart)
+  var series = cancel_first_of_three(none, none)
   before = series
   expect series.cancel(each(Int.min_value(), 0, 5, Int.max_value())) fails :unknown_test
   expect series.cancel(each(1, 2)) fails :already_decided(:no_discovery)

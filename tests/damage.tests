@@ -1,8 +1,8 @@
 // A damaged save has to be refused, unless it still reads as the series that was saved.
-import bytes { Bytes }
 import fdr { DamagedSave, Save, Series }
-import json { Json }
+import json
 import random
+import ./helpers/formats { Format, damaged_at_random, each_bit_flipped }
 import ./helpers/samples { History, after }
 
 fn three_quiet_tests() -> Series { after(Series.lord(), [0.9, 0.9, 0.9]) }
@@ -33,7 +33,7 @@ test "a Save whose count of tests has changed gives no series, and says that it'
 }
 
 test "an undamaged save keeps its last verdict, and doesn't give that test's number out again" {
-  var series = json.decode<Series>(json.encode(three_quiet_tests()))
+  var series = Format.json.restart(three_quiet_tests())
   expect series.verdict(3) == :no_discovery
   expect series.ask().test == 4
 }
@@ -52,22 +52,6 @@ test "a save that has lost its checksum doesn't pass for an original one" {
   expect json.decode<Series>(tree.json()) fails json.Error { .. }
 }
 
-pub type Format = json | bytes
-
-pub fn Format.write<T: Json + Bytes<bytes.Anywhere>>(self, value: T) -> List<u8> {
-  match self {
-    :json => json.encode(value).into_bytes()
-    :bytes => bytes.encode(value)
-  }
-}
-
-pub fn Format.read(self, saved: [u8]) -> Series? {
-  match self {
-    :json => json.try_decode<Series>(try saved.utf8())
-    :bytes => bytes.try_decode<Series>(saved)
-  }
-}
-
 fn expect_harmless(format: Format, damaged: [u8], series: Series) {
   if format.read(damaged) is some(restored) { expect restored == series }
 }
@@ -76,44 +60,14 @@ pub fn expect_every_bit_harmless(format: Format, series: Series) {
   expect_every_bit_harmless_in(format.write(series), format, series)
 }
 
-pub fn expect_every_bit_harmless_in(take saved: List<u8>, format: Format, series: Series) {
+pub fn expect_every_bit_harmless_in(saved: [u8], format: Format, series: Series) {
   expect format.read(saved) is some(restored) and restored == series
-  for at in 0..saved.size {
-    for bit in 0..8 {
-      saved[at] ^= 1 << bit
-      expect_harmless(format, saved, series)
-      saved[at] ^= 1 << bit
-    }
-  }
+  each_bit_flipped(saved, damaged => expect_harmless(format, damaged, series))
 }
 
 test "with any one bit flipped, a save is refused or reads as the same series" {
   series = each(three_quiet_tests(), third_test_pending(), after(Series.saffron(), [0.001, 0.9]))
   expect_every_bit_harmless(each(Format.all), series)
-}
-
-type Damage = flip | digit | overwrite | cut | repeat
-
-fn Damage.apply(self, edit saved: List<u8>, edit rng: random.Rng) {
-  if saved.is_empty() { return }
-  at = rng.below(saved.size)
-  end = min(at + 1 + rng.below(40), saved.size)
-  match self {
-    :flip => saved[at] ^= 1 << rng.below(8)
-    :digit => saved[at] = '0' + u8(rng.below(10))
-    :overwrite => for place in at..end { saved[place] = u8(rng.below(256)) }
-    :cut => saved.remove_range(at, end)
-    :repeat => saved = concat([saved[..end], saved[at..]])
-  }
-}
-
-// Damages a save in up to three places.
-pub fn at_random(take saved: List<u8>, edit rng: random.Rng) -> List<u8> {
-  for _ in 0..=rng.below(3) {
-    Damage.all[rng.below(Damage.all.size)].apply(edit saved, edit rng)
-  }
-
-  saved
 }
 
 test "whatever the series and the damage, a save is refused or reads as the same series" (
@@ -126,5 +80,7 @@ test "whatever the series and the damage, a save is refused or reads as the same
   expect format.read(saved) is some(restored) and restored == series
 
   var rng = random.new(seed)
-  for _ in 0..200 { expect_harmless(format, at_random(saved, edit rng), series) }
+  for _ in 0..200 {
+    expect_harmless(format, damaged_at_random(saved, edit rng), series)
+  }
 }

@@ -1,8 +1,7 @@
-import bytes
 import crc
 import fdr { Series, Ticket }
-import json
 import random
+import ./helpers/formats { Format }
 import ./helpers/samples { floor_raised_and_lowered, granted_series, run_tests }
 
 // A digest of every answer in a long run, with overlapping tests and a quiet spell in the middle.
@@ -114,18 +113,11 @@ test "a floor is rounded to the nearest unit before it's checked" {
 }
 
 test "a save keeps the floor and the grants" {
-  series = granted_series()
-  expect json.decode<Series>(json.encode(series)) == series
-  expect bytes.try_decode<Series>(bytes.encode(series)) == series
+  expect each(Format.all).restart(granted_series()) == granted_series()
 }
 
 test "a change of floor affects only later tests, even across a save" {
-  saved = floor_raised_and_lowered()
-  var series = each(
-    json.decode<Series>(json.encode(saved)),
-    bytes.try_decode<Series>(bytes.encode(saved)) else panic("refused"),
-  )
-
+  var series = each(Format.all).restart(floor_raised_and_lowered())
   expect series.granted() == 0.016082949308747
   first = series.report(1, 0.015)
   expect first.verdict == :no_discovery and not first.on_floor

@@ -2,7 +2,7 @@
 // but is given the same discoveries, refunds and cancels, so its allowance is what no grant has
 // touched.
 import fdr { Series }
-import json
+import ./helpers/formats { Format }
 import ./helpers/samples { Percent, fraction }
 
 const one = 1_000_000_000_000_000
@@ -82,5 +82,5 @@ test "even with the loosest settings, the grants are counted exactly and can be 
 
   staked = start - series.allowance_units()
   expect series.granted_units() == i128(one - 1) * one * 1000 - staked
-  expect json.decode<Series>(json.encode(series)) == series
+  expect each(Format.all).restart(series) == series
 }

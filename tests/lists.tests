@@ -3,7 +3,7 @@ import bytes { Bytes }
 import fdr { DamagedSave, Save, Series }
 import json { Json }
 import random
-import ./damage { Format }
+import ./helpers/formats { Format, damaged_at_random, each_bit_flipped }
 import ./helpers/layouts { Floored, Layout }
 import ./helpers/samples { History }
 import ./saving { unhex }
@@ -181,16 +181,6 @@ fn expect_harmless(damaged: [u8], all: List<Series>) {
   if bytes.try_decode<List<Series>>(damaged) is some(restored) { expect restored == all }
 }
 
-fn each_bit_flipped(take saved: List<u8>, check: fn([u8])) {
-  for at in 0..saved.size {
-    for bit in 0..8 {
-      saved[at] ^= 1 << bit
-      check(saved)
-      saved[at] ^= 1 << bit
-    }
-  }
-}
-
 test "with any one bit flipped, a list that has checksums is refused or reads the same" {
   all = read_list(unhex(original_list)) else panic("refused")
   saved = each(
@@ -231,5 +221,5 @@ test "whatever the series and the damage, a list of Save is refused or reads the
   expect read_list(saved) == all
 
   var rng = random.new(seed)
-  for _ in 0..200 { expect_harmless(damage.at_random(saved, edit rng), all) }
+  for _ in 0..200 { expect_harmless(damaged_at_random(saved, edit rng), all) }
 }

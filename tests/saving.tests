@@ -4,12 +4,13 @@ import fdr { Series }
 import json { Json }
 import sim
 import tasks
-import ./damage { Format }
+import ./damage
+import ./helpers/formats { Format, each_bit_flipped }
 import ./helpers/layouts { Floored, Layout }
 import ./helpers/samples { after_burst, busy_series, floor_raised_and_lowered, granted_series }
 
 test "a restored series keeps its verdicts and its pending thresholds" {
-  var series = json.decode<Series>(json.encode(busy_series()))
+  var series = each(Format.all).restart(busy_series())
   expect series.report(1, 0.9) fails :already_decided(:discovery)
   expect series.report(2, 0.0) fails :already_decided(:no_discovery)
   expect series.report(3, 0.5).threshold == busy_series().threshold(3)
@@ -74,7 +75,7 @@ test "a series from a checksummed save still reads" {
 
 test "with any one bit flipped, a checksummed save is refused or reads the same" {
   series = busy_series(warn_threshold: 0.00001)
-  damage.expect_every_bit_harmless_in(copy checksummed_json.bytes, :json, series)
+  damage.expect_every_bit_harmless_in(checksummed_json, :json, series)
   damage.expect_every_bit_harmless_in(unhex(checksummed_hex), :bytes, series)
 }
 
@@ -108,7 +109,7 @@ test "a pending test in any earlier save can be cancelled, and gets back just it
   expect outcome.verdict == :no_discovery and outcome.threshold == before.threshold(number)
   expect series.allowance_units() == before.allowance_units() + stake
   expect series.granted_units() == granted
-  expect json.decode<Series>(json.encode(series)) == series
+  expect Format.json.restart(series) == series
 }
 
 test "an original or checksummed save can't gain a floor or a grant" {
@@ -154,7 +155,7 @@ test "a series inside a caller's own type reads from an original save, and is th
 
 // `finish` reports the oldest pending test, with a p-value in 255ths, and `cancel` cancels it.
 // `set_floor` is in ten-thousandths.
-type Step = start | finish(u8) | cancel | set_floor(u8) | restart_from_json | restart_from_bytes
+type Step = start | finish(u8) | cancel | set_floor(u8) | restart(Format)
 
 test "a restart changes no later answer" (uses_lord: Bool, steps: List<Step>) {
   var steady = if uses_lord { Series.lord() } else { Series.saffron() }, restarted = copy steady
@@ -172,10 +173,7 @@ test "a restart changes no later answer" (uses_lord: Bool, steps: List<Step>) {
         steady.set_floor(F64(level) / 10_000.0)
         restarted.set_floor(F64(level) / 10_000.0)
       }
-      :restart_from_json => restarted = json.decode<Series>(json.encode(restarted))
-      :restart_from_bytes => {
-        restarted = bytes.try_decode<Series>(bytes.encode(restarted)) else panic("unreadable")
-      }
+      :restart(format) => restarted = format.restart(restarted)
     }
 
     expect restarted.allowance_units() == steady.allowance_units()
@@ -321,18 +319,13 @@ test "grants are counted up to the most that an i128 holds, and ask panics rathe
 // An original save has no checksum, so damage can still change a test's number.
 test "damaged bytes never change a pending threshold or the allowance" {
   series = busy_series()
-  var saved = each(bytes.encode(series), unhex(original_saffron_hex))
+  saved = each(bytes.encode(series), unhex(original_saffron_hex))
   expect bytes.try_decode<Series>(saved) == series
-  for at in 0..saved.size {
-    expect bytes.try_decode<Series>(saved[..at]) is none
-    for bit in 0..8 {
-      saved[at] ^= 1 << bit
-      if bytes.try_decode<Series>(saved) is some(damaged) {
-        expect damaged.allowance_units() == series.allowance_units()
-        expect damaged.pending_tests().map(test => damaged.threshold(test)) == [series.threshold(3)]
-      }
-
-      saved[at] ^= 1 << bit
+  for size in 0..saved.size { expect bytes.try_decode<Series>(saved[..size]) is none }
+  each_bit_flipped(saved, flipped => {
+    if bytes.try_decode<Series>(flipped) is some(damaged) {
+      expect damaged.allowance_units() == series.allowance_units()
+      expect damaged.pending_tests().map(test => damaged.threshold(test)) == [series.threshold(3)]
     }
-  }
+  })
 }

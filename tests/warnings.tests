@@ -1,6 +1,5 @@
-import bytes
 import fdr { Series, Ticket }
-import json
+import ./helpers/formats { Format }
 import ./helpers/samples { after_burst, run_tests }
 
 // Runs tests that find nothing, until an `ask` warns. That test is reported too.
@@ -54,8 +53,8 @@ test "the warning starts at warn_threshold, which is rounded to the nearest unit
 
   series = Series.lord(warn_threshold: setting)
   expect (series.warning() is not none) == is_warned
-  expect json.decode<Series>(json.encode(series)).warning() == series.warning()
-  expect bytes.try_decode<Series>(bytes.encode(series)) == series
+  restored = each(Format.all).restart(series)
+  expect restored == series and restored.warning() == series.warning()
 }
 
 test "a warning's text gives a tiny threshold with an exponent" {

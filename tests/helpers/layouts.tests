@@ -4,7 +4,7 @@ import bytes { Bytes }
 import crc
 import fdr { Series }
 import json { Json }
-import ../damage { Format }
+import ./formats { Format }
 
 // Each layout after the first is named for what it added. Today's saves are floored.
 pub type Layout = original | checksummed | floored
