@@ -4,9 +4,9 @@ import fdr { DamagedSave, Save, Series }
 import json { Json }
 import random
 import ./helpers/formats { Format, damaged_at_random, each_bit_flipped }
+import ./helpers/golden { GoldenList, unhex }
 import ./helpers/layouts { Floored, Layout }
-import ./helpers/samples { History }
-import ./saving { unhex }
+import ./helpers/samples { History, both_rules }
 
 fn restore(saves: [Save]) -> List<Series>? {
   saves.map(save => save.to_series()) catch DamagedSave {} { return none }
@@ -14,23 +14,9 @@ fn restore(saves: [Save]) -> List<Series>? {
 
 fn read_list(saved: [u8]) -> List<Series>? { restore(try bytes.try_decode<List<Save>>(saved)) }
 
-// Test 1 is a discovery, and test 2 is pending.
-fn busy(take series: Series) -> Series {
-  _ = series.report(series.ask().test, 0.001)
-  _ = series.ask()
-  series
+fn each_list() -> List<u8> {
+  each(GoldenList.original_list, :checksummed_list, :floored_list).saved()
 }
-
-fn both_rules() -> List<Series> { [busy(Series.lord()), busy(Series.saffron())] }
-
-// Earlier versions saved these, so never write them again. The first has just the LORD series of
-// `both_rules`. Each version wrote the same bytes for an array or a Deque.
-const original_list_of_one: Str = embed "golden/original_list_of_one.hex"  // b0ef477
-const original_list: Str = embed "golden/original_list.hex"                // 7bb3811 and b0ef477
-const checksummed_list: Str = embed "golden/checksummed_list.hex"          // f3523be
-const floored_list: Str = embed "golden/floored_list.hex"                  // 8d17260
-
-fn each_list() -> List<u8> { unhex(each(original_list, checksummed_list, floored_list)) }
 
 fn expect_carries_on(take series: Series, pending: F64, allowance: F64, next: F64) {
   expect series.verdict(1) == :discovery
@@ -40,7 +26,8 @@ fn expect_carries_on(take series: Series, pending: F64, allowance: F64, next: F6
 }
 
 test "a list of one series in the original layout carries on" {
-  some([lord]) = read_list(unhex(original_list_of_one)) else panic("not read as one series")
+  some([lord]) =
+    read_list(GoldenList.original_list_of_one.saved()) else panic("not read as one series")
   expect_carries_on(lord, 0.011059907834109, 0.031797235023027, 0.006183098080489)
 }
 
@@ -160,20 +147,25 @@ test "whichever version saved a series, and whatever holds it, it reads as that 
 // Otherwise the test above could pass on layouts that no version ever wrote.
 test "the tests' layouts give the very bytes that each version wrote" {
   saves = both_rules().map(series => Floored.of_series(series))
-  expect bytes.encode(saves.map(save => save.to_original())) == unhex(original_list)
-  expect bytes.encode(saves.map(save => Box.of(save.to_checksummed()))) == unhex(checksummed_list)
-  expect bytes.encode(saves.map(save => Box.of(save))) == unhex(floored_list)
+  expect bytes.encode(saves.map(save => save.to_original())) == GoldenList.original_list.saved()
+  expect bytes.encode(saves.map(save => Box.of(save.to_checksummed())))
+    == GoldenList.checksummed_list.saved()
+  expect bytes.encode(saves.map(save => Box.of(save))) == GoldenList.floored_list.saved()
 }
 
 // README.md gives this limit.
 test "a list of series that's in a table is refused unless it's read as a list of Save" {
-  saved = each(unhex(original_list), bytes.encode(both_rules().map(series => series.to_save())))
+  saved = each(
+    GoldenList.original_list.saved(),
+    bytes.encode(both_rules().map(series => series.to_save())),
+  )
   expect bytes.try_decode<List<Series>>(saved) is none
   expect read_list(saved) == both_rules()
 }
 
 test "a list that was saved with checksums still reads as a list of Series" {
-  expect bytes.try_decode<List<Series>>(unhex(each(checksummed_list, floored_list))) == both_rules()
+  saved = each(GoldenList.checksummed_list, :floored_list).saved()
+  expect bytes.try_decode<List<Series>>(saved) == both_rules()
 }
 
 fn expect_harmless(damaged: [u8], all: List<Series>) {
@@ -182,12 +174,12 @@ fn expect_harmless(damaged: [u8], all: List<Series>) {
 }
 
 test "with any one bit flipped, a list that has checksums is refused or reads the same" {
-  all = read_list(unhex(original_list)) else panic("refused")
+  all = read_list(GoldenList.original_list.saved()) else panic("refused")
   saved = each(
     bytes.encode(all.map(series => series.to_save())),
     bytes.encode(all),
-    unhex(checksummed_list),
-    unhex(floored_list),
+    GoldenList.checksummed_list.saved(),
+    GoldenList.floored_list.saved(),
   )
 
   expect read_list(saved) == both_rules()
@@ -195,7 +187,7 @@ test "with any one bit flipped, a list that has checksums is refused or reads th
 }
 
 test "a series keeps its protection beside a Save that still has no checksum" {
-  var saves = bytes.try_decode<List<Save>>(unhex(original_list)) else panic("refused")
+  var saves = bytes.try_decode<List<Save>>(GoldenList.original_list.saved()) else panic("refused")
   saves[1] = saves[1].to_series().to_save()
   all = both_rules()
   expect read_list(bytes.encode(saves)) == all
@@ -205,7 +197,7 @@ test "a series keeps its protection beside a Save that still has no checksum" {
 }
 
 test "a Save whose checksum doesn't match gives no series, even if it's written again" {
-  edited = json.encode(busy(Series.lord())).replace(`"test_count":2`, `"test_count":3`)
+  edited = json.encode(both_rules()[0]).replace(`"test_count":2`, `"test_count":3`)
   save = json.decode<Save>(edited)
   expect save.to_series() fails DamagedSave {}
   expect read_list(bytes.encode([save].list())) is none

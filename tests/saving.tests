@@ -1,11 +1,11 @@
 import bytes { Bytes }
-import codec
 import fdr { Series }
 import json { Json }
 import sim
 import tasks
 import ./damage
 import ./helpers/formats { Format, each_bit_flipped }
+import ./helpers/golden { Golden }
 import ./helpers/layouts { Floored, Layout }
 import ./helpers/samples { after_burst, busy_series, floor_raised_and_lowered, granted_series }
 
@@ -17,30 +17,13 @@ test "a restored series keeps its verdicts and its pending thresholds" {
   expect series.ask().test == 4
 }
 
-// The first version of the package saved these after the calls in `busy_series`. Users have saves
-// like them, so never write them again.
-const original_lord_json: Str = embed "golden/original_lord.json"
-const original_lord_hex: Str = embed "golden/original_lord.hex"
-const original_saffron_json: Str = embed "golden/original_saffron.json"
-const original_saffron_hex: Str = embed "golden/original_saffron.hex"
-
-pub fn unhex(hex: Str) -> List<u8> { codec.from_hex(hex.trim()) else panic("not hex") }
-
-fn from_hex(hex: Str) -> Series { bytes.try_decode<Series>(unhex(hex)) else panic("refused") }
-
 test "a series from an original save carries on" {
-  (as_json, as_hex, pending, allowance, next) = each(
-    (original_lord_json, original_lord_hex, 0.002266047389244, 0.036674044776639, 0.00854992551473),
-    (
-      original_saffron_json,
-      original_saffron_hex,
-      0.001133023694622,
-      0.043816901919503,
-      0.005887865983172,
-    ),
+  (golden, pending, allowance, next) = each(
+    (Golden.original_lord, 0.002266047389244, 0.036674044776639, 0.00854992551473),
+    (Golden.original_saffron, 0.001133023694622, 0.043816901919503, 0.005887865983172),
   )
 
-  var series = each(json.decode<Series>(as_json), from_hex(as_hex))
+  var series = golden.read(each(Format.all))
   expect series.verdict(1) == :discovery and series.verdict(2) == :no_discovery
   expect series.threshold(3) == pending and series.allowance() == allowance
   ticket = series.ask()
@@ -48,13 +31,7 @@ test "a series from an original save carries on" {
 }
 
 test "a series from an original save is protected once it's saved again" {
-  series = each(
-    json.decode<Series>(original_lord_json),
-    json.decode<Series>(original_saffron_json),
-    from_hex(original_lord_hex),
-    from_hex(original_saffron_hex),
-  )
-
+  series = each(Golden.original_lord, Golden.original_saffron).read(each(Format.all))
   damage.expect_every_bit_harmless(each(Format.all), series)
 }
 
@@ -64,29 +41,24 @@ test "a series from an original save gets the default warn_threshold for its alp
   expect restored == Series.lord(alpha: 0.123456789012345, warn_threshold: 0.00000246913578)
 }
 
-// The first version with checksums saved these. If they stop reading, so have users' saves.
-const checksummed_json: Str = embed "golden/checksummed.json"
-const checksummed_hex: Str = embed "golden/checksummed.hex"
-
 test "a series from a checksummed save still reads" {
-  expect each(json.decode<Series>(checksummed_json), from_hex(checksummed_hex))
-    == busy_series(warn_threshold: 0.00001)
+  expect Golden.checksummed.read(each(Format.all)) == busy_series(warn_threshold: 0.00001)
 }
 
 test "with any one bit flipped, a checksummed save is refused or reads the same" {
   series = busy_series(warn_threshold: 0.00001)
-  damage.expect_every_bit_harmless_in(checksummed_json, :json, series)
-  damage.expect_every_bit_harmless_in(unhex(checksummed_hex), :bytes, series)
+  format = each(Format.all)
+  damage.expect_every_bit_harmless_in(Golden.checksummed.saved(format), format, series)
 }
 
 test "an original or checksummed save reads with no floor or grants, and can be given a floor" {
-  (as_json, as_hex, pending) = each(
-    (original_lord_json, original_lord_hex, 0.002266047389244),
-    (original_saffron_json, original_saffron_hex, 0.001133023694622),
-    (checksummed_json, checksummed_hex, 0.001133023694622),
+  (golden, pending) = each(
+    (Golden.original_lord, 0.002266047389244),
+    (Golden.original_saffron, 0.001133023694622),
+    (Golden.checksummed, 0.001133023694622),
   )
 
-  var series = each(json.decode<Series>(as_json), from_hex(as_hex))
+  var series = golden.read(each(Format.all))
   expect series.floor() == 0.0 and series.granted_units() == 0
   series.set_floor(0.01)
   ticket = series.ask()
@@ -96,14 +68,14 @@ test "an original or checksummed save reads with no floor or grants, and can be 
 }
 
 test "a pending test in any earlier save can be cancelled, and gets back just its stake" {
-  (as_json, as_hex, number, stake, granted) = each(
-    (original_lord_json, original_lord_hex, 3, 2_266_047_389_244, 0),
-    (original_saffron_json, original_saffron_hex, 3, 2_266_047_389_244, 0),
-    (checksummed_json, checksummed_hex, 3, 2_266_047_389_244, 0),
-    (floored_json, floored_hex, 2, 3_917_050_691_253, 12_857_142_857_136),
+  (golden, number, stake, granted) = each(
+    (Golden.original_lord, 3, 2_266_047_389_244, 0),
+    (Golden.original_saffron, 3, 2_266_047_389_244, 0),
+    (Golden.checksummed, 3, 2_266_047_389_244, 0),
+    (Golden.floored, 2, 3_917_050_691_253, 12_857_142_857_136),
   )
 
-  var series = each(json.decode<Series>(as_json), from_hex(as_hex))
+  var series = golden.read(each(Format.all))
   before = series
   outcome = series.cancel(number)
   expect outcome.verdict == :no_discovery and outcome.threshold == before.threshold(number)
@@ -113,17 +85,13 @@ test "a pending test in any earlier save can be cancelled, and gets back just it
 }
 
 test "an original or checksummed save can't gain a floor or a grant" {
-  saved = each(original_lord_json, original_saffron_json, checksummed_json)
+  saved = each(Golden.original_lord, Golden.original_saffron, Golden.checksummed).json()
   added = each(`"floor":1,`, `"granted":"1",`, `"granted":"1","spent_grants":"1",`)
   expect json.try_decode<Series>(saved.replace(`"spent":`, "{added}\"spent\":")) is none
 }
 
-// The first version with floors saved these.
-const floored_json: Str = embed "golden/floored.json"
-const floored_hex: Str = embed "golden/floored.hex"
-
 test "a series from a floored save still reads, with its floor and grants" {
-  expect each(json.decode<Series>(floored_json), from_hex(floored_hex)) == granted_series()
+  expect Golden.floored.read(each(Format.all)) == granted_series()
 }
 
 test "with any one bit flipped, a save with grants is refused or reads as the same series" {
@@ -144,7 +112,7 @@ test "a save with a floor or grants doesn't read without its checksum" {
 data Monitor is Json, Bytes { name: Text, series: Series }
 
 test "a series inside a caller's own type reads from an original save, and is then protected" {
-  monitor = json.decode<Monitor>("\{\"name\":\"disk\",\"series\":{original_saffron_json}}")
+  monitor = json.decode<Monitor>("\{\"name\":\"disk\",\"series\":{Golden.original_saffron.json()}}")
   expect monitor.series == busy_series()
   expect bytes.try_decode<Monitor>(bytes.encode(monitor)) == monitor
 
@@ -319,7 +287,7 @@ test "grants are counted up to the most that an i128 holds, and ask panics rathe
 // An original save has no checksum, so damage can still change a test's number.
 test "damaged bytes never change a pending threshold or the allowance" {
   series = busy_series()
-  saved = each(bytes.encode(series), unhex(original_saffron_hex))
+  saved = each(bytes.encode(series), Golden.original_saffron.saved(:bytes))
   expect bytes.try_decode<Series>(saved) == series
   for size in 0..saved.size { expect bytes.try_decode<Series>(saved[..size]) is none }
   each_bit_flipped(saved, flipped => {

@@ -33,6 +33,13 @@ pub fn busy_series(warn_threshold: F64? = none) -> Series {
   series
 }
 
+// In each of these, test 1 is a discovery and test 2 is pending.
+pub fn both_rules() -> List<Series> {
+  var all: List<Series> = [after(Series.lord(), [0.001]), after(Series.saffron(), [0.001])]
+  for edit series in all { _ = series.ask() }
+  all
+}
+
 // Test 1 found nothing and test 2 is pending. Both are on the floor.
 pub fn granted_series() -> Series {
   var series = Series.saffron(floor: 0.01)
