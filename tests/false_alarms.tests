@@ -1,6 +1,7 @@
 // Checks the statistical promise itself, on simulated tests where the truth is known.
 import fdr { Series }
 import random
+import ./helpers/steps { Step, in_255ths }
 
 data Trial { number: Int, is_real: Bool, p_value: F64 }
 
@@ -82,31 +83,20 @@ test "with a floor, false alarms average at most alpha for each discovery, plus 
   if real_share == 0.0 { expect false_alarms > earned }
 }
 
-// `finish` picks a pending test, and gives it two p-values in 255ths. `cancel` picks one too.
-// `set_floor` is in thousandths.
-type Step = start | finish(u8, u8, u8) | cancel(u8) | set_floor(u8)
+fn in_thousandths(drawn: u8) -> F64 { F64(drawn) / 1000.0 }
 
-// The papers' bound on the false discovery rate assumes this of a rule.
-test "smaller p-values never lead to a lower threshold" (uses_lord: Bool, steps: List<Step>) {
+// The papers' bound on the false discovery rate assumes this of a rule. Each report draws two
+// p-values, and the lucky series gets the smaller.
+test "smaller p-values never lead to a lower threshold" (
+  uses_lord: Bool,
+  steps: List<Step<(u8, u8), u8>>,
+) {
   var lucky = if uses_lord { Series.lord(0.5) } else { Series.saffron(0.5) }, unlucky = copy lucky
   for step in steps {
-    waiting = lucky.pending_tests()
-    match step {
-      :start => expect lucky.ask().threshold >= unlucky.ask().threshold
-      :set_floor(level) => {
-        lucky.set_floor(F64(level) / 1000.0)
-        unlucky.set_floor(F64(level) / 1000.0)
-      }
-      :finish(pick, a, b) => if not waiting.is_empty() {
-        number = waiting[pick % waiting.size]
-        _ = lucky.report(number, F64(min(a, b)) / 255.0)
-        _ = unlucky.report(number, F64(max(a, b)) / 255.0)
-      }
-      :cancel(pick) => if not waiting.is_empty() {
-        number = waiting[pick % waiting.size]
-        _ = lucky.cancel(number)
-        _ = unlucky.cancel(number)
-      }
+    better = step.play(edit lucky, ((a, b)) => in_255ths(min(a, b)), in_thousandths)
+    worse = step.play(edit unlucky, ((a, b)) => in_255ths(max(a, b)), in_thousandths)
+    if better is some(:asked(higher)) {
+      expect worse is some(:asked(lower)) and higher.threshold >= lower.threshold
     }
   }
 }

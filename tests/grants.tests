@@ -4,14 +4,12 @@
 import fdr { Series }
 import ./helpers/formats { Format }
 import ./helpers/samples { Percent, fraction }
+import ./helpers/steps { Step, pick_from }
 
 const one = 1_000_000_000_000_000
 
+// In hundredths. A p-value is a share of 1, and a floor is a share of the cap, or none.
 type Share = Int where 0 <= it <= 100
-
-// `finish` picks a pending test, and gives it a p-value. `cancel` picks one too. `set_floor` gives
-// a share of the cap.
-type Step = start | finish(u8, Share) | cancel(u8) | set_floor(Share) | remove_floor
 
 data Entry { on_floor: Bool, stake: i128, grant: i128, is_cancelled: Bool = false }
 
@@ -19,7 +17,7 @@ test "grants are just what the floor costs beyond the stakes, and never reach th
   alpha: Percent,
   lambda: Percent?,
   starts_poor: Bool,
-  steps: List<Step>,
+  steps: List<Step<Share, Share?>>,
 ) {
   advance: F64? = if starts_poor { 1e-15 } else { none }
   var series = match lambda {
@@ -31,9 +29,11 @@ test "grants are just what the floor costs beyond the stakes, and never reach th
   for step in steps {
     waiting = series.pending_tests()
     match step {
-      :set_floor(share) => floor = share * (lambda else alpha) * (one / 10_000)
-      :remove_floor => floor = 0
-      :start => {
+      :set_floor(share) => {
+        floor = (share else 0) * (lambda else alpha) * (one / 10_000)
+        series.set_floor(F64(floor) / 1e15)
+      }
+      :ask => {
         before = twin.allowance_units()
         paid_for = twin.ask().threshold
         stake = before - twin.allowance_units()
@@ -46,16 +46,14 @@ test "grants are just what the floor costs beyond the stakes, and never reach th
         expect ticket.threshold == max(paid_for, F64(floor) / 1e15) and ticket.threshold == next
         expect ticket.on_floor == on_floor
       }
-      :finish(pick, result) => if not waiting.is_empty() {
-        number = waiting[pick % waiting.size]
+      :report(pick, result) => if pick_from(waiting, pick) is some(number) {
         p_value = F64(result) / 100.0
         outcome = series.report(number, p_value)
         _ = twin.report(number, if outcome.verdict == :discovery { 0.0 } else { p_value })
         expect outcome.on_floor == ledger[number - 1].on_floor
         ledger[number - 1].is_cancelled = lambda is some(cutoff) and result <= cutoff
       }
-      :cancel(pick) => if not waiting.is_empty() {
-        number = waiting[pick % waiting.size]
+      :cancel(pick) => if pick_from(waiting, pick) is some(number) {
         before = series.allowance_units()
         outcome = series.cancel(number)
         _ = twin.cancel(number)
@@ -65,7 +63,6 @@ test "grants are just what the floor costs beyond the stakes, and never reach th
       }
     }
 
-    if step is :set_floor(_) | :remove_floor { series.set_floor(F64(floor) / 1e15) }
     expect series.allowance_units() == twin.allowance_units() and twin.granted_units() == 0
     expect series.granted_units()
       == ledger.sum(entry => if entry.is_cancelled { 0 } else { entry.grant })

@@ -5,6 +5,7 @@
 import fdr { Series, Verdict }
 import random
 import ./helpers/samples { Percent, fraction }
+import ./helpers/steps { pick_from }
 
 // The package rounds each of 16 pots to whole units of 1e-15, at each deposit and each test.
 const rounding = 1e-13
@@ -99,24 +100,25 @@ table Result | p_value: F64 {
   abandoned  | 1.0
 }
 
-// `finish` picks one of the pending tests, and `run` asks and reports at once.
-type Step = start | finish(u8, Result) | run(Result)
+// The shared Step won't do here. The formulas have one floor throughout, most are for runs with no
+// cancels, and some hold only if tests don't overlap, which takes `run`: an ask that's reported at
+// once.
+type Turn = ask | report(u8, Result) | run(Result)
 
-// Takes a series through the steps. It checks each verdict, and hands each threshold to `check`
+// Takes a series through the turns. It checks each verdict, and hands each threshold to `check`
 // with the history that came before it.
-fn replay(take series: Series, take history: History, steps: [Step], check: fn(History, F64)) {
-  for step in steps {
-    if step is :start | :run(_) {
+fn replay(take series: Series, take history: History, turns: [Turn], check: fn(History, F64)) {
+  for turn in turns {
+    if turn is :ask | :run(_) {
       threshold = series.ask().threshold
       check(history, threshold)
       history.tests.push(Record { threshold })
     }
 
-    waiting = history.pending()
-    (number, result) = match step {
+    (number, result) = match turn {
+      :ask => continue
+      :report(pick, result) => (pick_from(history.pending(), pick) else continue, result)
       :run(result) => (history.tests.size, result)
-      :finish(pick, result) if not waiting.is_empty() => (waiting[pick % waiting.size], result)
-      :start | :finish(_, _) => continue
     }
 
     history.record(number, result.p_value)
@@ -141,32 +143,32 @@ fn new_history(alpha: Percent, advance: Percent) -> History {
 }
 
 // A thousand tests, with several pending at a time and a long stretch with no discoveries.
-fn long_run() -> List<Step> {
-  var rng = random.new(1), steps = List<Step>()
+fn long_run() -> List<Turn> {
+  var rng = random.new(1), turns = List<Turn>()
   for n in 0..1000 {
-    steps.push(:start)
+    turns.push(:ask)
     result: Result = if 300 < n < 800 { :noise } else { Result.all[rng.below(Result.all.size)] }
-    if n >= 5 { steps.push(:finish(u8(rng.below(256)), result)) }
+    if n >= 5 { turns.push(:report(u8(rng.below(256)), result)) }
   }
 
-  steps
+  turns
 }
 
-fn expect_lord(history: History, steps: [Step]) {
+fn expect_lord(history: History, turns: [Turn]) {
   series = Series.lord(history.alpha, history.starting_allowance, floor: history.floor)
-  replay(series, history, steps, (past, threshold) => {
+  replay(series, history, turns, (past, threshold) => {
     expect (threshold - past.lord_threshold()).abs() < rounding
   })
 }
 
-test "LORD follows its formula" (alpha: Percent, advance: Percent, steps: List<Step>) {
-  expect_lord(new_history(alpha, advance), steps)
+test "LORD follows its formula" (alpha: Percent, advance: Percent, turns: List<Turn>) {
+  expect_lord(new_history(alpha, advance), turns)
 }
 
 test "LORD follows its formula over a long run" { expect_lord(new_history(5, 50), long_run()) }
 
-test "with a floor, LORD gives its formula or the floor" (floor: Percent, steps: List<Step>) {
-  expect_lord(History { ..new_history(10, 50), floor: fraction(floor) / 10.0 }, steps)
+test "with a floor, LORD gives its formula or the floor" (floor: Percent, turns: List<Turn>) {
+  expect_lord(History { ..new_history(10, 50), floor: fraction(floor) / 10.0 }, turns)
 }
 
 test "with a floor, SAFFRON gives its formula or the floor" (
@@ -175,7 +177,7 @@ test "with a floor, SAFFRON gives its formula or the floor" (
 ) {
   history = History { ..new_history(10, 50), floor: fraction(floor) / 10.0 }
   series = Series.saffron(history.alpha, floor: history.floor)
-  replay(series, history, results.map(result => Step.run(result)), (past, threshold) => {
+  replay(series, history, results.map(result => Turn.run(result)), (past, threshold) => {
     expect (threshold - past.saffron_threshold(0.5)).abs() < rounding
   })
 }
@@ -189,16 +191,16 @@ test "SAFFRON follows its formula when tests don't overlap" (
   history = new_history(alpha, advance)
   lambda = fraction(cutoff)
   series = Series.saffron(history.alpha, history.starting_allowance, lambda: lambda)
-  replay(series, history, results.map(result => Step.run(result)), (past, threshold) => {
+  replay(series, history, results.map(result => Turn.run(result)), (past, threshold) => {
     expect (threshold - past.saffron_threshold(lambda)).abs() < rounding
   })
 }
 
 // A late refund returns the whole stake, where the formula returns only the latest test's share. So
 // a threshold lies between the formula's and the most that the paper's bound allows.
-fn expect_saffron(history: History, lambda: F64, steps: [Step]) {
+fn expect_saffron(history: History, lambda: F64, turns: [Turn]) {
   series = Series.saffron(history.alpha, history.starting_allowance, lambda: lambda)
-  replay(series, history, steps, (past, threshold) => {
+  replay(series, history, turns, (past, threshold) => {
     expect threshold > past.saffron_threshold(lambda) - rounding
     risk = past.saffron_risk(lambda) + threshold / (1.0 - lambda)
     expect risk <= past.alpha * F64(max(past.discovered_at.size, 1))
@@ -209,9 +211,9 @@ test "with overlapping tests, SAFFRON gives at least its formula and keeps its b
   alpha: Percent,
   advance: Percent,
   cutoff: Percent,
-  steps: List<Step>,
+  turns: List<Turn>,
 ) {
-  expect_saffron(new_history(alpha, advance), fraction(cutoff), steps)
+  expect_saffron(new_history(alpha, advance), fraction(cutoff), turns)
 }
 
 test "SAFFRON gives at least its formula and keeps its bound over a long run" {
@@ -224,22 +226,22 @@ test "when tests don't overlap, both rules follow their formulas past cancelled 
   results: List<Result>,
 ) {
   history = History { ..new_history(alpha, advance), cancels: true }
-  steps = results.map(result => Step.run(result))
-  expect_lord(history, steps)
+  turns = results.map(result => Turn.run(result))
+  expect_lord(history, turns)
 
   series = Series.saffron(history.alpha, history.starting_allowance)
-  replay(series, history, steps, (past, threshold) => {
+  replay(series, history, turns, (past, threshold) => {
     expect (threshold - past.saffron_threshold(0.5)).abs() < rounding
   })
 }
 
 // A late cancel returns the whole stake, as a late refund does.
-fn expect_bounds_with_cancels(plain: History, steps: [Step]) {
+fn expect_bounds_with_cancels(plain: History, turns: [Turn]) {
   history = History { ..plain, cancels: true }
-  expect_saffron(history, 0.5, steps)
+  expect_saffron(history, 0.5, turns)
 
   series = Series.lord(history.alpha, history.starting_allowance)
-  replay(series, history, steps, (past, threshold) => {
+  replay(series, history, turns, (past, threshold) => {
     expect threshold > past.lord_threshold() - rounding
     var risk = threshold
     for record in past.tests {
@@ -253,9 +255,9 @@ fn expect_bounds_with_cancels(plain: History, steps: [Step]) {
 test "with late cancels, both rules give at least their formulas and keep their bounds" (
   alpha: Percent,
   advance: Percent,
-  steps: List<Step>,
+  turns: List<Turn>,
 ) {
-  expect_bounds_with_cancels(new_history(alpha, advance), steps)
+  expect_bounds_with_cancels(new_history(alpha, advance), turns)
 }
 
 test "with late cancels, both rules keep to those limits over a long run" {

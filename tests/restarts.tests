@@ -1,6 +1,7 @@
 // A program that saves just when README.md says to, and may be restarted after any call.
 import fdr { Series }
 import json
+import ./helpers/steps { Step, in_255ths, in_ten_thousandths }
 
 const readme: Str = embed "../README.md"
 
@@ -35,35 +36,21 @@ test "a cancelled test and a new floor both outlast a restart" {
   expect program.series.allowance() == 0.025 and program.series.next_threshold() == 0.01
 }
 
-// `report` and `cancel` are of the oldest pending test. A p-value is in 255ths, and a floor in
-// ten-thousandths.
-type Step = ask | report(u8) | cancel | set_floor(u8)
+table call_name(step: Step<u8, u8>) -> Str {
+  :ask          => "ask"
+  :report(_, _) => "report"
+  :cancel(_)    => "cancel"
+  :set_floor(_) => "set_floor"
+}
 
 test "after any call, a restart leaves the series just as it was" (
   uses_lord: Bool,
-  steps: List<Step>,
+  steps: List<Step<u8, u8>>,
 ) {
   var program = Program.new(if uses_lord { Series.lord() } else { Series.saffron() })
   for step in steps {
-    oldest = program.series.pending_tests().first()
-    match step {
-      :ask => {
-        _ = program.series.ask()
-        program.has_called("ask")
-      }
-      :report(result) => if oldest is some(number) {
-        _ = program.series.report(number, F64(result) / 255.0)
-        program.has_called("report")
-      }
-      :cancel => if oldest is some(number) {
-        _ = program.series.cancel(number)
-        program.has_called("cancel")
-      }
-      :set_floor(level) => {
-        program.series.set_floor(F64(level) / 10_000.0)
-        program.has_called("set_floor")
-      }
-    }
+    answer = step.play(edit program.series, in_255ths, in_ten_thousandths)
+    if answer is not none { program.has_called(call_name(step)) }
 
     before = program.series
     program.restart()

@@ -8,6 +8,7 @@ import ./helpers/formats { Format, each_bit_flipped }
 import ./helpers/golden { Golden }
 import ./helpers/layouts { Floored, Layout }
 import ./helpers/samples { after_burst, busy_series, floor_raised_and_lowered, granted_series }
+import ./helpers/steps { Step, in_255ths, in_ten_thousandths }
 
 test "a restored series keeps its verdicts and its pending thresholds" {
   var series = each(Format.all).restart(busy_series())
@@ -121,29 +122,20 @@ test "a series inside a caller's own type reads from an original save, and is th
   expect json.try_decode<Monitor>(saved.replace(`"test_count":3`, `"test_count":7`)) is none
 }
 
-// `finish` reports the oldest pending test, with a p-value in 255ths, and `cancel` cancels it.
-// `set_floor` is in ten-thousandths.
-type Step = start | finish(u8) | cancel | set_floor(u8) | restart(Format)
+type Event = call(Step<u8, u8>) | restart(Format)
 
-test "a restart changes no later answer" (uses_lord: Bool, steps: List<Step>) {
+test "a restart changes no later answer" (uses_lord: Bool, events: List<Event>) {
   var steady = if uses_lord { Series.lord() } else { Series.saffron() }, restarted = copy steady
-  for step in steps {
-    match step {
-      :start => expect restarted.ask() == steady.ask()
-      :finish(result) => if steady.pending_tests().first() is some(number) {
-        p_value = F64(result) / 255.0
-        expect restarted.report(number, p_value) == steady.report(number, p_value)
-      }
-      :cancel => if steady.pending_tests().first() is some(number) {
-        expect restarted.cancel(number) == steady.cancel(number)
-      }
-      :set_floor(level) => {
-        steady.set_floor(F64(level) / 10_000.0)
-        restarted.set_floor(F64(level) / 10_000.0)
+  for event in events {
+    match event {
+      :call(step) => {
+        answer = step.play(edit steady, in_255ths, in_ten_thousandths)
+        expect step.play(edit restarted, in_255ths, in_ten_thousandths) == answer
       }
       :restart(format) => restarted = format.restart(restarted)
     }
 
+    expect restarted.pending_tests() == steady.pending_tests()
     expect restarted.allowance_units() == steady.allowance_units()
     expect restarted.granted_units() == steady.granted_units()
   }

@@ -1,6 +1,7 @@
 import fdr { Series, Ticket }
 import ./helpers/formats { Format }
 import ./helpers/samples { after_burst, run_tests }
+import ./helpers/steps { Step, in_255ths, in_ten_thousandths }
 
 // Runs tests that find nothing, until an `ask` warns. That test is reported too.
 fn run_until_warned(edit series: Series) -> Ticket {
@@ -91,19 +92,16 @@ test "the next threshold stops at the cap" {
   expect series.warning()?.next_threshold == 0.05
 }
 
-// `finish` picks a pending test, and gives it a p-value in 255ths. `cancel` picks one too.
-type Step = start | finish(u8, u8) | cancel(u8)
-
 fn threshold_if_asked(take series: Series) -> F64 { series.ask().threshold }
 
 test "a warning comes exactly when the allowance or what an ask would give is low, and says both" (
   uses_lord: Bool,
   allowance_limit: u8,
   threshold_limit: u8,
-  steps: List<Step>,
+  steps: List<Step<u8, u8>>,
 ) {
   warn_at = F64(allowance_limit) / 1000.0
-  warn_threshold = F64(threshold_limit) / 10_000.0
+  warn_threshold = in_ten_thousandths(threshold_limit)
   var series = if uses_lord {
     Series.lord(warn_at: warn_at, warn_threshold: warn_threshold)
   } else {
@@ -111,12 +109,12 @@ test "a warning comes exactly when the allowance or what an ask would give is lo
   }
 
   for step in steps {
-    waiting = series.pending_tests()
-    warning = match step {
-      :finish(pick, result) if not waiting.is_empty() =>
-        series.report(waiting[pick % waiting.size], F64(result) / 255.0).warning
-      :cancel(pick) if not waiting.is_empty() => series.cancel(waiting[pick % waiting.size]).warning
-      :start | :finish(_, _) | :cancel(_) => series.ask().warning
+    // Floors are kept low, since one above warn_threshold ends the warning about a tiny threshold.
+    // A step that has no warning to return is followed by an ask.
+    warning = match step.play(edit series, in_255ths, drawn => F64(drawn) / 100_000.0) {
+      some(:asked(ticket)) => ticket.warning
+      some(:decided(outcome)) => outcome.warning
+      some(:floor_set) | none => series.ask().warning
     }
 
     next = threshold_if_asked(series)
