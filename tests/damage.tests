@@ -1,9 +1,13 @@
-// A damaged save has to be refused, unless it still reads as the series that was saved.
+// A damaged save has to be refused, unless it still reads as the series that was saved. Damage
+// to a list is in lists.tests.
+import bytes
 import fdr { DamagedSave, Save, Series }
 import json
 import random
 import ./helpers/formats { Format, damaged_at_random, each_bit_flipped }
-import ./helpers/samples { History, after }
+import ./helpers/golden { Golden }
+import ./helpers/layouts { Floored }
+import ./helpers/samples { History, after, busy_series, floor_raised_and_lowered, granted_series }
 
 fn three_quiet_tests() -> Series { after(Series.lord(), [0.9, 0.9, 0.9]) }
 
@@ -32,12 +36,6 @@ test "a Save whose count of tests has changed gives no series, and says that it'
   _ = save.to_series() catch failure { expect "{failure}" == "a saved series is damaged" }
 }
 
-test "an undamaged save keeps its last verdict, and doesn't give that test's number out again" {
-  var series = Format.json.restart(three_quiet_tests())
-  expect series.verdict(3) == :no_discovery
-  expect series.ask().test == 4
-}
-
 test "a save still reads with its keys in another order, and spaces between them" {
   saved = json.encode(third_test_pending())
   var tree = json.parse(saved).tree()
@@ -52,15 +50,29 @@ test "a save that has lost its checksum doesn't pass for an original one" {
   expect json.decode<Series>(tree.json()) fails json.Error { .. }
 }
 
+test "a save with a floor or grants doesn't read without its checksum" {
+  series = each(Series.lord(floor: 1e-15), floor_raised_and_lowered())
+  save = Floored.of_series(series)
+  as_if_original = Floored { ..save, plan: save.to_original().plan, settings: none, checksum: none }
+  format = each(Format.all)
+  expect format.read(format.write(as_if_original)) is none
+}
+
+test "an original or checksummed save can't gain a floor or a grant" {
+  saved = each(Golden.original_lord, Golden.original_saffron, Golden.checksummed).json()
+  added = each(`"floor":1,`, `"granted":"1",`, `"granted":"1","spent_grants":"1",`)
+  expect json.try_decode<Series>(saved.replace(`"spent":`, "{added}\"spent\":")) is none
+}
+
 fn expect_harmless(format: Format, damaged: [u8], series: Series) {
   if format.read(damaged) is some(restored) { expect restored == series }
 }
 
-pub fn expect_every_bit_harmless(format: Format, series: Series) {
+fn expect_every_bit_harmless(format: Format, series: Series) {
   expect_every_bit_harmless_in(format.write(series), format, series)
 }
 
-pub fn expect_every_bit_harmless_in(saved: [u8], format: Format, series: Series) {
+fn expect_every_bit_harmless_in(saved: [u8], format: Format, series: Series) {
   expect format.read(saved) is some(restored) and restored == series
   each_bit_flipped(saved, damaged => expect_harmless(format, damaged, series))
 }
@@ -68,6 +80,38 @@ pub fn expect_every_bit_harmless_in(saved: [u8], format: Format, series: Series)
 test "with any one bit flipped, a save is refused or reads as the same series" {
   series = each(three_quiet_tests(), third_test_pending(), after(Series.saffron(), [0.001, 0.9]))
   expect_every_bit_harmless(each(Format.all), series)
+}
+
+test "a series from an original save is protected once it's saved again" {
+  series = each(Golden.original_lord, Golden.original_saffron).read(each(Format.all))
+  expect_every_bit_harmless(each(Format.all), series)
+}
+
+test "with any one bit flipped, a checksummed save is refused or reads the same" {
+  series = busy_series(warn_threshold: 0.00001)
+  format = each(Format.all)
+  expect_every_bit_harmless_in(Golden.checksummed.saved(format), format, series)
+}
+
+test "with any one bit flipped, a save with grants is refused or reads as the same series" {
+  var one_pending = Series.saffron(floor: 0.01)
+  _ = one_pending.ask()
+  series = each(one_pending, floor_raised_and_lowered(), granted_series())
+  expect_every_bit_harmless(each(Format.all), series)
+}
+
+// An original save has no checksum, so damage can still change a test's number.
+test "damaged bytes never change a pending threshold or the allowance" {
+  series = busy_series()
+  saved = each(bytes.encode(series), Golden.original_saffron.saved(:bytes))
+  expect bytes.try_decode<Series>(saved) == series
+  for size in 0..saved.size { expect bytes.try_decode<Series>(saved[..size]) is none }
+  each_bit_flipped(saved, flipped => {
+    if bytes.try_decode<Series>(flipped) is some(damaged) {
+      expect damaged.allowance_units() == series.allowance_units()
+      expect damaged.pending_tests().map(test => damaged.threshold(test)) == [series.threshold(3)]
+    }
+  })
 }
 
 test "whatever the series and the damage, a save is refused or reads as the same series" (

@@ -2,7 +2,10 @@
 // but is given the same discoveries, refunds and cancels, so its allowance is what no grant has
 // touched.
 import fdr { Series }
+import sim
+import tasks
 import ./helpers/formats { Format }
+import ./helpers/layouts { forge }
 import ./helpers/samples { Percent, fraction }
 import ./helpers/steps { Step, pick_from }
 
@@ -80,4 +83,20 @@ test "even with the loosest settings, the grants are counted exactly and can be 
   staked = start - series.allowance_units()
   expect series.granted_units() == i128(one - 1) * one * 1000 - staked
   expect each(Format.all).restart(series) == series
+}
+
+fn ask_a_copy(take series: Series) -> Int { series.ask().test }
+
+test "grants are counted up to the most that an i128 holds, and ask panics rather than pass it" {
+  nearly_full = i128.max_value() - 1
+  restored = forge(Series.lord(floor: 0.007142857142865), [
+    (`"granted":"0"`, "\"granted\":\"{nearly_full}\""),
+    (`"spent_grants":"0"`, "\"spent_grants\":\"{nearly_full}\""),
+  ])
+
+  var series = restored else panic("refused")
+  _ = series.report(series.ask().test, 0.9)
+  expect series.granted_units() == i128.max_value()
+  sim.allow_panics(1)
+  expect tasks.isolated(() => ask_a_copy(series)) fails tasks.StopReport { .. }
 }

@@ -1,7 +1,42 @@
-// A program that saves just when README.md says to, and may be restarted after any call.
+// A series that's saved and read back carries on as if it hadn't been.
 import fdr { Series }
 import json
+import ./helpers/formats { Format }
+import ./helpers/samples { after, busy_series }
 import ./helpers/steps { Step, in_255ths, in_ten_thousandths }
+
+test "a restored series keeps its verdicts and its pending thresholds" {
+  var series = each(Format.all).restart(busy_series())
+  expect series.report(1, 0.9) fails :already_decided(:discovery)
+  expect series.report(2, 0.0) fails :already_decided(:no_discovery)
+  expect series.report(3, 0.5).threshold == busy_series().threshold(3)
+  expect series.ask().test == 4
+}
+
+test "an undamaged save keeps its last verdict, and doesn't give that test's number out again" {
+  var series = Format.json.restart(after(Series.lord(), [0.9, 0.9, 0.9]))
+  expect series.verdict(3) == :no_discovery
+  expect series.ask().test == 4
+}
+
+type Event = call(Step<u8, u8>) | restart(Format)
+
+test "a restart changes no later answer" (uses_lord: Bool, events: List<Event>) {
+  var steady = if uses_lord { Series.lord() } else { Series.saffron() }, restarted = copy steady
+  for event in events {
+    match event {
+      :call(step) => {
+        answer = step.play(edit steady, in_255ths, in_ten_thousandths)
+        expect step.play(edit restarted, in_255ths, in_ten_thousandths) == answer
+      }
+      :restart(format) => restarted = format.restart(restarted)
+    }
+
+    expect restarted.pending_tests() == steady.pending_tests()
+    expect restarted.allowance_units() == steady.allowance_units()
+    expect restarted.granted_units() == steady.granted_units()
+  }
+}
 
 const readme: Str = embed "../README.md"
 
@@ -11,6 +46,7 @@ fn advice() -> Str {
   (rest else panic("README.md doesn't say when to save")).cut('.').0
 }
 
+// A program that saves just when README.md says to, and may be restarted after any call.
 type Program { series: Series, saved: Text }
 
 fn Program.new(take series: Series) -> Program { Program { saved: json.encode(series), series } }

@@ -119,3 +119,14 @@ pub fn Layout.read_forged(self, format: Format, edited: Str) -> Series? {
     :floored => format.write(save)
   })
 }
+
+// Makes each change in the series' save, gives it a correct checksum, and reads it.
+pub fn forge(series: Series, changes: [(Str, Str)]) -> Series? {
+  var saved = json.encode(series)
+  for (good, bad) in changes {
+    expect saved.count(good) == 1
+    saved = saved.replace(good, bad)
+  }
+
+  Layout.floored.read_forged(each(Format.all), saved)
+}
