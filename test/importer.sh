@@ -1,13 +1,9 @@
 #!/bin/sh
 # Releases the demo as a program that imports this package. Such a release proves some of the
 # package's claims again, and can fail even though `stet prove` passes here.
-set -eu
-package=$PWD
-program=$(mktemp -d)
-trap 'rm -rf "$program"' EXIT
-cd "$program"
+. test/helpers.sh
 
-stet new . tool empty
+enter_new_program
 stet add "$package" stats/fdr
 sed 's|^import fdr |import stats/fdr |' "$package/demo/main.stet" > src/main.stet
 stet accept

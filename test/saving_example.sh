@@ -1,23 +1,13 @@
 #!/bin/sh
 # Builds README.md's saving example, and checks that it starts a series only when it's told to.
-set -eu
-package=$PWD
-program=$(mktemp -d)
-trap 'rm -rf "$program"' EXIT
-cd "$program"
+. test/helpers.sh
 
-stet new . tool empty
-sed 's|  may run nothing|  may edit ./|' package.stet > limits && mv limits package.stet
+enter_new_program
+allow_saving
 stet add "$package" stats/fdr
-awk '/^## Surviving a restart/ { found = 1 } found && /^```$/ { exit } code; found && /^```stet/ { code = 1 }' \
-  "$package/README.md" > src/main.stet
+readme_block stet "## Surviving a restart" > src/main.stet
 stet build src/main.stet --dev -o example
 example=$program/example
-
-fail() {
-  echo "$*" >&2
-  exit 1
-}
 
 # The example has to fail, give no test, and leave the folder as it was.
 expect_refusal() {

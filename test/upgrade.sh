@@ -3,22 +3,17 @@
 #
 # A build of b0ef477 recorded and wrote old_program/, so never write that again. It read all.bin as
 # a list and as an array, and had the two types below, each with Series in place of Save.
-set -eu
-package=$PWD
-program=$(mktemp -d)
-trap 'rm -rf "$program"' EXIT
-cd "$program"
+. test/helpers.sh
 
-stet new . tool empty
+enter_new_program
+allow_saving
 cp -r "$package/test/old_program/." .
-sed 's|  may run nothing|  may edit ./|' package.stet > limits && mv limits package.stet
 
 # Step 1
 stet add "$package" stats/fdr
 
 # Step 2. The program starts with README.md's example of a list.
-awk '/^### Lists of series/ { found = 1 } found && /^```$/ { exit } code; found && /^```stet/ { code = 1 }' \
-  "$package/README.md" > src/main.stet
+readme_block stet "### Lists of series" > src/main.stet
 cat >> src/main.stet <<'END'
 
 data Monitors is bytes.Bytes { all: List<Save> }
