@@ -141,6 +141,19 @@ fn Pending.is_paid_for(self, chosen: Plan) -> Bool {
     and @stake.total() + @grant == chosen.price_of(@threshold)
 }
 
+// Undoes what `ask` paid for this test, for a refund or a cancel. The stake returns to the purse.
+// The grant never came from the allowance and mustn't go into it, so it's just taken back.
+fn Pending.undo_payment(self, edit funds: Purse, edit granted: Total) {
+  proved require funds.total() + @stake.total() <= units.most and @grant <= granted
+
+  funds.put_back(@stake)
+  granted -= @grant
+}
+
+fn Pending.outcome(self, verdict: Verdict, warning: Warning?) -> Outcome {
+  Outcome { verdict, threshold: units.to_float(@threshold), warning, on_floor: @grant > 0 }
+}
+
 // The papers' estimate of the number of false alarms. It's the price of every threshold that has
 // been given out and not refunded or cancelled, so a pending test counts in full.
 pub spec fn Series.risk(self) -> Int {
@@ -384,8 +397,7 @@ pub fn Series.report(edit self, test: Int, p_value: F64) -> Outcome fails BadRep
   prove @spent_grants + entry.grant <= @grants
 
   if @plan.refunds(p_value) {
-    @purse.put_back(entry.stake)
-    @grants -= entry.grant
+    entry.undo_payment(edit @purse, edit @grants)
   } else {
     paid = @plan.price_of(entry.threshold) - entry.grant
     @spent += paid
@@ -402,7 +414,7 @@ pub fn Series.report(edit self, test: Int, p_value: F64) -> Outcome fails BadRep
     @discoveries.add(test)
   }
 
-  Outcome { verdict, threshold, warning: @warning(), on_floor: entry.grant > 0 }
+  entry.outcome(verdict, @warning())
 }
 
 // Decides a pending test that was never run as no discovery, and returns all that it took from the
@@ -440,18 +452,8 @@ pub fn Series.cancel(edit self, test: Int) -> Outcome fails BadReport {
 
   if @verdict(test) is some(standing) { fail :already_decided(standing) }
   entry = @pending.swap_remove(test) else fail :unknown_test
-
-  // On the floor, a grant paid part of the price. That never came from the allowance, and mustn't
-  // go into it.
-  @purse.put_back(entry.stake)
-  @grants -= entry.grant
-
-  Outcome {
-    verdict: :no_discovery,
-    threshold: units.to_float(entry.threshold),
-    warning: @warning(),
-    on_floor: entry.grant > 0,
-  }
+  entry.undo_payment(edit @purse, edit @grants)
+  entry.outcome(:no_discovery, @warning())
 }
 
 // Returns none if the test is pending, or hasn't been started.
