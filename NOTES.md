@@ -1,7 +1,7 @@
 # Notes
 
 ## Open questions
-None.
+- Is it worth a step for importers to give the code's last odd names their usual words? `Plan.highest_threshold` is the cap, `EarlierPlan` is the original layout's, and `Series.grants` is `granted`. They stay for now, since a program that imports the package must need no change. If it has recorded its saved types, renaming either of the first two stops its release until it runs `stet accept`. Renaming the third fails its `stet check` until it vouches for each such type with `:same`.
 
 ## Rules that must always hold
 1. My test's threshold is fixed before its result is known, and the result is judged by that threshold alone.

@@ -77,7 +77,9 @@ pub type Series {
   // The lowest threshold that the next test can get.
   floor_units: Chance,
 
-  // All the grants that haven't been cancelled, and those of them whose tests are decided.
+  // All the grants that haven't been taken back, and those of them whose tests are decided. The
+  // first is `granted` everywhere else, and keeps this name only because importers have recorded
+  // it.
   grants: Total,
   spent_grants: Total,
 }
@@ -366,7 +368,7 @@ pub fn Series.report(edit self, test: Int, p_value: F64) -> Outcome fails BadRep
   }
 
   // Only a refund takes back risk, and only a refund or a discovery adds to the allowance. A
-  // refund returns just the stake, and cancels the grant.
+  // refund returns just the stake, and takes back the grant.
   claim if succeeds {
     was = (old @pending)[test]
     is_refunded = @plan.refunds(p_value)

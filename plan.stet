@@ -122,8 +122,10 @@ pub fn Plan.earned(self, discoveries: Size) -> Amount {
   if discoveries == 0 { @starting_allowance } else { i128(@alpha) * discoveries }
 }
 
-// The most that a threshold can be. When many discoveries come back at once, LORD's formula can
-// pass 1, which would make a discovery of any result. So it's held to alpha.
+// The cap, which no threshold or floor can pass. When many discoveries come back at once, LORD's
+// formula can pass 1, which would make a discovery of any result. So it's held to alpha.
+//
+// This isn't named `cap` only because importers have recorded it (see AGENTS.md).
 pub fn Plan.highest_threshold(self) -> Level {
   claim result == if @rule is :saffron(lambda) { lambda } else { @alpha }
 

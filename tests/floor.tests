@@ -67,7 +67,7 @@ test "SAFFRON reaches the floor sooner, and is granted the floor's higher price"
   expect series.granted() == 1.743534666206483
 }
 
-test "a refund returns just the stake, and cancels the grant" {
+test "a refund returns just the stake, and takes back the grant" {
   var series = Series.saffron(floor: 0.01)
   ticket = series.ask()
   expect ticket.threshold == 0.01 and ticket.on_floor

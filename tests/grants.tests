@@ -14,7 +14,7 @@ const one = 1_000_000_000_000_000
 // In hundredths. A p-value is a share of 1, and a floor is a share of the cap, or none.
 type Share = Int where 0 <= it <= 100
 
-data Entry { on_floor: Bool, stake: i128, grant: i128, is_cancelled: Bool = false }
+data Entry { on_floor: Bool, stake: i128, grant: i128, is_taken_back: Bool = false }
 
 test "grants are just what the floor costs beyond the stakes, and never reach the allowance" (
   alpha: Percent,
@@ -54,7 +54,7 @@ test "grants are just what the floor costs beyond the stakes, and never reach th
         outcome = series.report(number, p_value)
         _ = twin.report(number, if outcome.verdict == :discovery { 0.0 } else { p_value })
         expect outcome.on_floor == ledger[number - 1].on_floor
-        ledger[number - 1].is_cancelled = lambda is some(cutoff) and result <= cutoff
+        ledger[number - 1].is_taken_back = lambda is some(cutoff) and result <= cutoff
       }
       :cancel(pick) => if pick_from(waiting, pick) is some(number) {
         before = series.allowance_units()
@@ -62,13 +62,13 @@ test "grants are just what the floor costs beyond the stakes, and never reach th
         _ = twin.cancel(number)
         expect outcome.verdict == :no_discovery and outcome.on_floor == ledger[number - 1].on_floor
         expect series.allowance_units() == before + ledger[number - 1].stake
-        ledger[number - 1].is_cancelled = true
+        ledger[number - 1].is_taken_back = true
       }
     }
 
     expect series.allowance_units() == twin.allowance_units() and twin.granted_units() == 0
     expect series.granted_units()
-      == ledger.sum(entry => if entry.is_cancelled { 0 } else { entry.grant })
+      == ledger.sum(entry => if entry.is_taken_back { 0 } else { entry.grant })
   }
 }
 
