@@ -88,6 +88,10 @@ pub type Series {
 
   // A pending test's threshold is the highest that its stake pays for, unless a grant makes the
   // stake up to just its price. Neither a threshold nor the floor is ever past the cap.
+  //
+  // `is_paid_for` implies the other two claims on each entry, that it's within the cap and that it
+  // has paid in full. They stay because importers have recorded them: dropping one would fail their
+  // checks until they vouched for their saves (see AGENTS.md).
   claim every _, entry in @pending { entry.is_paid_for(@plan) }
   claim every _, entry in @pending { entry.threshold <= @plan.highest_threshold() }
   claim @floor_units <= @plan.highest_threshold()
@@ -320,11 +324,14 @@ pub fn Series.ask(edit self) -> Ticket {
   on_floor = paid_for < @floor_units
   threshold = if on_floor { @floor_units } else { paid_for }
   grant = if on_floor { @plan.price_of(threshold) - stake.total() } else { 0 }
-  proof units.floats_lose_nothing(0, threshold)
-  proof units.floats_lose_nothing(threshold, 0)
-  proof units.floats_lose_nothing(threshold, @plan.highest_threshold())
-  proof units.floats_lose_nothing(threshold, @plan.warn_threshold)
-  proof units.floats_lose_nothing(@floor_units, threshold)
+
+  // Four claims compare the threshold as a float, where the code compares units. Each needs to know
+  // that the two agree, for one pair of numbers.
+  proof units.floats_lose_nothing(threshold, @plan.warn_threshold)  // A low one was warned of.
+  proof units.floats_lose_nothing(@floor_units, threshold)  // It's at least the floor.
+  proof units.floats_lose_nothing(threshold, 0)  // Under LORD, it's 0 only if nothing pays for it.
+  proof units.floats_lose_nothing(threshold, @plan.highest_threshold())  // It's at most the cap.
+
   @grants = @grants.checked_add(grant) else panic("the grants add up to more than an i128 holds")
   @test_count += 1
   @pending[@test_count] = Pending { threshold, stake, grant }

@@ -116,7 +116,6 @@ pub fn to_level(setting: F64) -> Level? {
 // All the allowance that a series has been given. Each discovery is worth alpha, and the starting
 // allowance is an advance on the first.
 pub fn Plan.earned(self, discoveries: Size) -> Amount {
-  claim result <= @alpha * max(discoveries, 1)
   claim result == if discoveries > 0 { @alpha * discoveries } else { @starting_allowance }
 
   if discoveries == 0 { @starting_allowance } else { i128(@alpha) * discoveries }

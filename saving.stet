@@ -98,6 +98,8 @@ pub Series is StandIn {
       spent_grants: save.spent_grants,
     }
 
+    // Only an original save is trusted without a checksum. Floors came after checksums, so a save
+    // that has a floor or grants and no checksum was damaged or forged, and no version wrote it.
     is_earlier =
       save.settings is none and save.checksum is none and not series.has_floor_or_grants()
     if is_earlier or save.checksum == series.checksum() { series } else { none }
@@ -119,6 +121,8 @@ pub fn Save.to_series(self) -> Series fails DamagedSave {
   Series.from_stand_in(self) else fail DamagedSave {}
 }
 
+// `grants` is the sum of spent_grants and the pending tests' grants, and none of those is negative.
+// So if it's 0, they all are.
 fn Series.has_floor_or_grants(self) -> Bool { @floor_units > 0 or @grants > 0 }
 
 // A save has everything in its series, and the checksum never refuses one that's undamaged.
