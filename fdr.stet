@@ -78,8 +78,7 @@ pub type Series {
   floor_units: Chance,
 
   // All the grants that haven't been taken back, and those of them whose tests are decided. The
-  // first is `granted` everywhere else, and keeps this name only because importers have recorded
-  // it.
+  // first is `granted` elsewhere, and keeps this name only because importers have recorded it.
   grants: Total,
   spent_grants: Total,
 }
